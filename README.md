@@ -1,0 +1,3 @@
+# Now Serving Some Number
+
+A ticket-swapping game for the terminal. SPEC.md describes it.

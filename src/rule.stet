@@ -1,0 +1,87 @@
+// The rules that a clerk may follow. Each has four steps, which turn one number into the next.
+
+// A number on the board or on a ticket. It's always shown with two digits.
+pub type Number = Int where 0 <= it <= 99
+
+pub type Stride = Int where 6 <= it <= 14
+pub type Digit = Int where 0 <= it <= 9
+pub type Divisor = Int where 4 <= it <= 9
+pub type Scale = halve | double
+
+pub const calls_per_day = 12
+
+// The numbers that the board has shown, in order. The first is left over from yesterday, so call
+// number n is at position n.
+pub type History = List<Number> where 1 <= it.size <= calls_per_day + 1
+
+pub data Rule { stride: Stride, ending: Digit, tens: Digit, scale: Scale, divisor: Divisor }
+
+// The places in a rule, in the order that the clerk works through them.
+pub type Slot = add | flip | jump | skip
+
+// What a rule has in one slot. This is the piece that a player is told.
+pub type Step = add(Stride) | flip(ending: Digit) | jump(tens: Digit, Scale) | skip(Divisor)
+
+pub fn Rule.step(self, slot: Slot) -> Step {
+  match slot {
+    :add => :add(@stride)
+    :flip => :flip(@ending)
+    :jump => :jump(@tens, @scale)
+    :skip => :skip(@divisor)
+  }
+}
+
+pub fn Step.describe(self) -> Text {
+  match self {
+    :add(stride) => "Add {stride}."
+    :flip(ending) => "If it ends in {ending}, reverse its digits."
+    :jump(tens, scale) => "If it starts with {tens}, {scale.name} it."
+    :skip(divisor) => "Skip multiples of {divisor}."
+  }
+}
+
+// The number as it stands after each step of one call.
+pub data Working { added: Number, flipped: Number, jumped: Number, called: Number }
+
+pub fn Rule.work_out(self, shown: [Number]) -> Working {
+  require 1 <= shown.size <= calls_per_day
+
+  added = (shown[shown.size - 1] + @stride) % 100
+  flipped = if added % 10 == @ending { added % 10 * 10 + added / 10 } else { added }
+  jumped = if flipped / 10 == @tens { @scale.apply(flipped) } else { flipped }
+  Working { added, flipped, jumped, called: first_callable(jumped, @divisor, shown) }
+}
+
+pub fn Rule.next(self, shown: [Number]) -> Number {
+  require 1 <= shown.size <= calls_per_day
+  claim not shown.has(result)
+  claim result % @divisor != 0
+
+  @work_out(shown).called
+}
+
+// Continues `shown` up to closing time.
+pub fn Rule.finish_day(self, shown: History) -> History {
+  var day = copy shown
+  while day.size <= calls_per_day { day.push(@next(day)) }
+  day
+}
+
+fn Scale.apply(self, number: Number) -> Number {
+  match self {
+    :halve => number / 2
+    :double => number * 2 % 100
+  }
+}
+
+// Counts up from `from`, past any multiples of the divisor and any numbers that were shown.
+fn first_callable(from: Number, divisor: Divisor, shown: [Number]) -> Number {
+  require shown.size <= calls_per_day
+
+  for offset in 0..100 {
+    number = (from + offset) % 100
+    if number % divisor != 0 and not shown.has(number) { return number }
+  }
+
+  panic("at least 75 numbers aren't multiples, and a day can't use them up")
+}

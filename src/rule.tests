@@ -1,0 +1,50 @@
+const sample = Rule { stride: 7, ending: 3, tens: 6, scale: :halve, divisor: 5 }
+
+test "each step does what its description says" {
+  expect Slot.all.map(slot => sample.step(slot).describe()) == [
+    "Add 7.",
+    "If it ends in 3, reverse its digits.",
+    "If it starts with 6, halve it.",
+    "Skip multiples of 5.",
+  ]
+  expect sample.next([11]) == 18
+  expect sample.next([97]) == 4  // 104 loses its hundred.
+  expect sample.next([16]) == 32  // 23 is reversed.
+  expect sample.next([60]) == 33  // 67 is halved, rounding down.
+  expect sample.next([18]) == 26  // 25 is skipped.
+  expect sample.next([96]) == 31  // 03 is reversed to 30, which is skipped.
+  expect Rule { ..sample, scale: :double }.next([60]) == 34  // 134 loses its hundred.
+}
+
+test "each step works on what the one before it left" {
+  expect Rule { ..sample, tens: 3 }.work_out([6])
+    == Working { added: 13, flipped: 31, jumped: 15, called: 16 }
+}
+
+test "skipping passes shown numbers too, and goes round after 99" {
+  expect sample.next([99, 1, 92]) == 2
+}
+
+// The steps as a person would do them on paper, with the number written as two digits.
+fn next_by_hand(rule: Rule, shown: [Number]) -> Int {
+  var digits = "{100 + shown[shown.size - 1] + rule.stride}".last_bytes(2).char_list()
+  if "{digits[1]}" == "{rule.ending}" { digits.reverse() }
+
+  var number = "{digits[0]}{digits[1]}".to_int() else panic("two digits are a number")
+  if "{digits[0]}" == "{rule.tens}" {
+    number = if rule.scale is :halve { number / 2 } else { number + number }
+  }
+
+  loop {
+    if number >= 100 { number -= 100 }
+    if number % rule.divisor != 0 and not shown.any(seen => seen == number) { return number }
+    number += 1
+  }
+}
+
+test "a whole day matches the steps done by hand" (rule: Rule, yesterday: Number) {
+  day = rule.finish_day([yesterday])
+  expect day.size == 13 and day[0] == yesterday
+  expect Set.of(day).size == 13
+  for call in 1..day.size { expect day[call] == next_by_hand(rule, day[..call]) }
+}
