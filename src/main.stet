@@ -1,7 +1,8 @@
 // Prints one day's calls under a fixed rule.
+import ./clerk { Clerk }
 import ./rule { Rule }
 
 fn main() {
-  sample = Rule { stride: 7, ending: 3, tens: 6, scale: :halve, divisor: 5 }
-  for number in sample.finish_day([11])[1..] { Console.print("Now serving {number.zero_pad(2)}.") }
+  var clerk = Clerk(Rule { stride: 7, ending: 3, tens: 6, scale: :halve, divisor: 5 }, 11)
+  while not clerk.is_closed() { Console.print("Now serving {clerk.call().zero_pad(2)}.") }
 }
