@@ -85,3 +85,31 @@ fn first_callable(from: Number, divisor: Divisor, shown: [Number]) -> Number {
 
   panic("at least 75 numbers aren't multiples, and a day can't use them up")
 }
+
+const rule_count = 9 * 10 * 10 * 2 * 6
+
+pub fn all_rules() -> List<Rule> {
+  claim every rule: Rule { result.has(rule) }
+
+  rules = List.filled_by(rule_count, at => rule_at(at))
+  prove every rule: Rule { rules[position_of(rule)] == rule }
+  rules
+}
+
+// Counts through the rules as an odometer does, with a wheel for each field.
+fn rule_at(position: Int) -> Rule {
+  require 0 <= position < rule_count
+
+  Rule {
+    stride: 6 + position / 1200,
+    ending: position / 120 % 10,
+    tens: position / 12 % 10,
+    scale: if position / 6 % 2 == 0 { :halve } else { :double },
+    divisor: 4 + position % 6,
+  }
+}
+
+spec fn position_of(rule: Rule) -> Int {
+  scale = if rule.scale is :halve { 0 } else { 1 }
+  (rule.stride - 6) * 1200 + rule.ending * 120 + rule.tens * 12 + scale * 6 + (rule.divisor - 4)
+}
