@@ -1,0 +1,23 @@
+// What a notebook says about the rest of the day, if each of its rules is equally likely.
+import ./notebook { Notebook }
+import ./rule { History, Number }
+import ./waiting
+
+// `days` has the whole day as each candidate rule would play it out.
+pub type Forecast { days: List<History> } where days.size > 0
+
+pub fn Forecast.new(notebook: Notebook, shown: History) -> Forecast {
+  require notebook.candidates.size > 0
+
+  Forecast { days: notebook.candidates.map(rule => rule.finish_day(shown)) }
+}
+
+// The ticket's average wait. It's in seconds, so that small differences aren't rounded away.
+pub fn Forecast.wait_seconds(self, ticket: Number) -> Int {
+  @days.sum(day => waiting.minutes(ticket, day)) * 60 / @days.size
+}
+
+// The seconds that someone can expect to save by a swap, which are negative if it's a bad one.
+pub fn Forecast.saving(self, gives: Number, gets: Number) -> Int {
+  @wait_seconds(gives) - @wait_seconds(gets)
+}
