@@ -1,0 +1,146 @@
+// How a computer visitor makes and answers offers. Nothing here can reach the clerk, or anyone
+// else's notebook.
+import ./forecast { Forecast }
+import ./notebook { Notebook }
+import ./rule { History, Number, Slot }
+import ./tickets { Offer, Seat, Tickets }
+
+// An offer that the whole room heard, after this many calls.
+pub data Heard { offer: Offer, calls_made: Int }
+
+// What everyone in the room knows. `slots` says which step each seat was told, but not what it is,
+// and `bystander` is the notebook of someone who was told nothing.
+pub data Room {
+  shown: read History,
+  tickets: read Tickets,
+  heard: [Heard],
+  slots: [Slot; 4],
+  bystander: read Notebook,
+}
+
+pub type Verdict = accepts | not_interested | suspicious
+
+type Percent = Int where 0 <= it <= 100
+
+// A visitor doesn't bother to ask for less than this.
+const least_saving_seconds = 2 * 60
+
+const suspicion_per_eager_offer = 25
+
+// How suspicious each visitor is of a first offer. You make up your own mind.
+table wariness(seat: Seat) -> Percent {
+  :you or :ada => 0
+  :boris       => 10
+  :cleo        => 30
+}
+
+// Looks for a swap that's good by the visitor's own notebook, but that a bystander would think is
+// no loss for the other side. Those are the swaps that its secret step is good for.
+pub fn choose_offer(seat: Seat, notebook: Notebook, room: Room) -> Offer? {
+  claim if result is some(offer) { offer.from == seat }
+
+  own = Forecast(notebook, room.shown)
+  common = Forecast(room.bystander, room.shown)
+  var prices = List<Price>()
+  for holder in Seat.all {
+    for ticket in room.tickets.hand(holder) {
+      if room.shown.has(ticket) { continue }
+      prices.push(Price {
+        ticket,
+        holder,
+        own: own.wait_seconds(ticket),
+        common: common.wait_seconds(ticket),
+      })
+    }
+  }
+
+  var best: Offer? = none, best_appeal = 0
+  for given in prices.filter(price => price.holder == seat) {
+    for wanted in prices.filter(price => price.holder != seat) {
+      offer = Offer { from: seat, given: given.ticket, to: wanted.holder, wanted: wanted.ticket }
+      if appeal(given, wanted) > best_appeal and not was_tried(offer, room.heard) {
+        best = offer
+        best_appeal = appeal(given, wanted)
+      }
+    }
+  }
+
+  best
+}
+
+// A ticket's expected wait in seconds, by the visitor's own notebook and by a bystander's.
+type Price { ticket: Number, holder: Seat, own: Int, common: Int }
+
+// Is 0 for a swap that isn't worth asking for. One that looks generous is likelier to be accepted.
+fn appeal(given: Price, wanted: Price) -> Int {
+  saving = given.own - wanted.own
+  seeming_gift = wanted.common - given.common
+  if saving < least_saving_seconds or seeming_gift < 0 { 0 } else { saving + seeming_gift }
+}
+
+// A swap back counts too, so that two tickets don't go to and fro.
+fn was_tried(offer: Offer, heard: [Heard]) -> Bool {
+  heard.any(earlier => {
+    pair = (earlier.offer.given, earlier.offer.wanted)
+    pair == (offer.given, offer.wanted) or pair == (offer.wanted, offer.given)
+  })
+}
+
+// Answers an offer that was put to the visitor with this notebook. `room.heard` doesn't have it
+// yet.
+pub fn judge(offer: Offer, notebook: Notebook, room: Room) -> Verdict {
+  // A visitor never takes a swap that it expects to lose by.
+  claim if result is :accepts { saving_for_receiver(offer, notebook, room.shown) > 0 }
+
+  expected = saving_for_receiver(offer, notebook, room.shown)
+
+  // "What do they know that I don't?" The visitor tries each step that they may have been told.
+  slot = room.slots[Int(offer.from)]
+  var feared = expected
+  for step in notebook.possible_steps(slot) {
+    feared = min(feared, saving_for_receiver(offer, notebook.knowing(slot, step), room.shown))
+  }
+
+  weigh(expected, feared, suspicion(offer.to, eagerness(offer, room.heard, room.shown.size - 1)))
+}
+
+fn saving_for_receiver(offer: Offer, notebook: Notebook, shown: History) -> Int {
+  Forecast(notebook, shown).saving(gives: offer.wanted, gets: offer.given)
+}
+
+// Counts the asker's earlier offers that were made to the same visitor since the last call, or that
+// were about either of the same tickets.
+fn eagerness(offer: Offer, heard: [Heard], calls_made: Int) -> Size {
+  heard.count(earlier => {
+    is_pestering = earlier.offer.to == offer.to and earlier.calls_made == calls_made
+    is_harping = earlier.offer.wanted == offer.wanted or earlier.offer.given == offer.given
+    earlier.offer.from == offer.from and (is_pestering or is_harping)
+  })
+}
+
+fn suspicion(seat: Seat, eager_offers: Size) -> Percent {
+  min(wariness(seat) + suspicion_per_eager_offer * eager_offers, 100)
+}
+
+// The more suspicious a visitor is, the more it goes by what it fears and not by what it expects.
+fn weigh(expected: Int, feared: Int, doubt: Percent) -> Verdict {
+  require feared <= expected
+  claim if result is :accepts { expected > 0 }
+  claim if feared > 0 { result is :accepts }
+
+  if expected <= 0 { return :not_interested }
+  if expected * (100 - doubt) + feared * doubt > 0 { :accepts } else { :suspicious }
+}
+
+pub proof fn eagerness_never_helps(
+  seat: Seat,
+  expected: Int,
+  feared: Int,
+  fewer: Size,
+  more: Size,
+) {
+  require feared <= expected, fewer <= more
+  claim if weigh(expected, feared, suspicion(seat, more)) is :accepts {
+    weigh(expected, feared, suspicion(seat, fewer)) is :accepts
+  }
+}
