@@ -3,7 +3,7 @@
 import ./forecast { Forecast }
 import ./notebook { Notebook }
 import ./rule { History, Number, Slot }
-import ./tickets { Offer, Seat, Tickets }
+import ./tickets { Holders, Offer, Seat, is_between_owners }
 
 // An offer that the whole room heard, after this many calls.
 pub data Heard { offer: Offer, calls_made: Int }
@@ -12,7 +12,7 @@ pub data Heard { offer: Offer, calls_made: Int }
 // and `bystander` is the notebook of someone who was told nothing.
 pub data Room {
   shown: read History,
-  tickets: read Tickets,
+  holders: Holders,
   heard: [Heard],
   slots: [Slot; 4],
   bystander: read Notebook,
@@ -37,42 +37,53 @@ table wariness(seat: Seat) -> Percent {
 // Looks for a swap that's good by the visitor's own notebook, but that a bystander would think is
 // no loss for the other side. Those are the swaps that its secret step is good for.
 pub fn choose_offer(seat: Seat, notebook: Notebook, room: Room) -> Offer? {
-  claim if result is some(offer) { offer.from == seat }
-
-  own = Forecast(notebook, room.shown)
-  common = Forecast(room.bystander, room.shown)
-  var prices = List<Price>()
-  for holder in Seat.all {
-    for ticket in room.tickets.hand(holder) {
-      if room.shown.has(ticket) { continue }
-      prices.push(Price {
-        ticket,
-        holder,
-        own: own.wait_seconds(ticket),
-        common: common.wait_seconds(ticket),
-      })
-    }
+  claim if result is some(offer) {
+    offer.from == seat and is_between_owners(offer, room.holders)
   }
 
-  var best: Offer? = none, best_appeal = 0
-  for given in prices.filter(price => price.holder == seat) {
-    for wanted in prices.filter(price => price.holder != seat) {
-      offer = Offer { from: seat, given: given.ticket, to: wanted.holder, wanted: wanted.ticket }
-      if appeal(given, wanted) > best_appeal and not was_tried(offer, room.heard) {
-        best = offer
-        best_appeal = appeal(given, wanted)
+  prices = price_tickets(notebook, room)
+  possible_offers(seat, room)
+    .filter(offer => appeal(offer, prices) > 0 and not was_tried(offer, room.heard))
+    .max_by(offer => appeal(offer, prices))
+}
+
+fn possible_offers(from: Seat, room: Room) -> List<Offer> {
+  claim every offer in result {
+    offer.from == from and is_between_owners(offer, room.holders)
+  }
+
+  var offers = List<Offer>()
+  for given, owner in room.holders {
+    if owner != from or room.shown.has(given) { continue }
+    for wanted, holder in room.holders {
+      if holder is some(to) and to != from and not room.shown.has(wanted) {
+        offers.push(Offer { from, given, to, wanted })
       }
     }
   }
 
-  best
+  offers
 }
 
 // A ticket's expected wait in seconds, by the visitor's own notebook and by a bystander's.
-type Price { ticket: Number, holder: Seat, own: Int, common: Int }
+type Price { own: Int, common: Int }
+
+fn price_tickets(notebook: Notebook, room: Room) -> Map<Number, Price> {
+  own = Forecast(notebook, room.shown)
+  common = Forecast(room.bystander, room.shown)
+  var prices = Map<Number, Price>()
+  for ticket, holder in room.holders {
+    if holder is none { continue }
+    prices[ticket] = Price { own: own.wait_seconds(ticket), common: common.wait_seconds(ticket) }
+  }
+
+  prices
+}
 
 // Is 0 for a swap that isn't worth asking for. One that looks generous is likelier to be accepted.
-fn appeal(given: Price, wanted: Price) -> Int {
+fn appeal(offer: Offer, prices: Map<Number, Price>) -> Int {
+  given = prices.get(offer.given) else panic("every held ticket has a price")
+  wanted = prices.get(offer.wanted) else panic("every held ticket has a price")
   saving = given.own - wanted.own
   seeming_gift = wanted.common - given.common
   if saving < least_saving_seconds or seeming_gift < 0 { 0 } else { saving + seeming_gift }

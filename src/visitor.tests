@@ -1,5 +1,4 @@
 import ./rule { Rule }
-import ./tickets { Holders }
 
 const sample = Rule { stride: 7, ending: 3, tens: 6, scale: :halve, divisor: 5 }
 
@@ -16,9 +15,8 @@ fn sure() -> Notebook { unsure().knowing(:skip, :skip(5)) }
 fn in_room<R: Owned>(hands: [(Number, Seat)], heard: [Heard], decide: fn(Room) -> R) -> R {
   var holders: Holders = [none; 100]
   for (ticket, seat) in hands { holders[ticket] = seat }
-  tickets = Tickets(holders)
   bystander = unsure()
-  decide(Room { shown, tickets, heard, slots: [:skip, :add, :flip, :skip], bystander })
+  decide(Room { shown, holders, heard, slots: [:skip, :add, :flip, :skip], bystander })
 }
 
 fn verdict_after(repeats: Size, notebook: Notebook, given: Number, wanted: Number) -> Verdict {

@@ -1,0 +1,193 @@
+// One hour in the office: the clerk, the tickets, and what each player knows.
+import arrays
+import ./clerk { Clerk }
+import ./deal { Deal }
+import ./notebook { Notebook }
+import ./rule { Number, Rule, Slot, Step }
+import ./tickets { Offer, Seat, Tickets, is_between_owners, is_swapped }
+import ./visitor { Heard, Room, Verdict }
+
+pub type Game {
+  pub readonly clerk: Clerk,
+  pub readonly tickets: Tickets,
+  pub readonly slots: [Slot; 4],
+  pub readonly your_step: Step,
+  notebooks: [Notebook; 4],
+  bystander: Notebook,
+  heard: List<Heard> = [],
+}
+  // The rule is fixed before play.
+  claim every method { @clerk.secret() == (old @clerk).secret() }
+
+  // A ticket that has been called stays with its holder.
+  claim every method {
+    every number in (old @clerk).shown {
+      @tickets.holders[number] == (old @tickets).holders[number]
+    }
+  }
+
+  // Nobody ever rules out the true rule.
+  claim every notebook in @notebooks { notebook.candidates.has(@clerk.secret()) }
+  claim @bystander.candidates.has(@clerk.secret())
+
+  // A player's notebook is the bystander's and their own step, and nothing more.
+  claim every seat in 0..4 {
+    every rule: Rule {
+      @notebooks[seat].candidates.has(rule)
+        == (@bystander.candidates.has(rule)
+          and rule.step(@slots[seat]) == @clerk.secret().step(@slots[seat]))
+    }
+  }
+
+  // The bystander's has just the rules that would have made the same calls.
+  claim every rule: Rule {
+    @bystander.candidates.has(rule) == explains(rule, @clerk.shown)
+  }
+
+  // No call is made while an offer waits for its answer.
+  claim if @tickets.pending is some(offer) {
+    not @clerk.shown.has(offer.given) and not @clerk.shown.has(offer.wanted)
+  }
+
+spec fn explains(rule: Rule, shown: [Number]) -> Bool {
+  every call in 1..shown.size { rule.next(shown[..call]) == shown[call] }
+}
+
+// An offer to a visitor, and how it was answered.
+pub data Exchange { offer: Offer, verdict: Verdict }
+
+pub type Turn = passed | asked_you(Offer) | asked_visitor(Exchange)
+
+pub fn Game.new(deal: Deal) -> Game {
+  claim result.clerk.secret() == deal.rule and result.tickets.holders == deal.holders
+  claim result.tickets.pending is none
+
+  bystander = Notebook()
+  Game {
+    clerk: Clerk(deal.rule, deal.yesterday),
+    tickets: Tickets(deal.holders),
+    slots: deal.slots,
+    your_step: deal.rule.step(deal.slots[Int(Seat.you)]),
+    notebooks: arrays.map(deal.slots, slot => bystander.knowing(slot, deal.rule.step(slot))),
+    bystander,
+  }
+}
+
+pub fn Game.your_notebook(self) -> read Notebook { @notebooks[Int(Seat.you)] }
+
+// The visitors take turns at going first.
+pub fn Game.turn_order(self) -> List<Seat> {
+  visitors: [Seat; 3] = [:ada, :boris, :cleo]
+  List.filled_by(3, at => visitors[(at + @clerk.calls_made()) % 3])
+}
+
+pub fn Game.call(edit self) -> Number {
+  require not @clerk.is_closed(), @tickets.pending is none
+  claim @tickets == old @tickets
+  claim @clerk.shown == (old @clerk).shown + [result]
+
+  before = copy @clerk.shown
+  called = @clerk.call()
+  @bystander.hear(before, called)
+  for edit notebook in @notebooks { notebook.hear(before, called) }
+  called
+}
+
+// Makes your offer to whoever holds `wanted`, who answers at once.
+pub fn Game.offer(edit self, given: Number, wanted: Number) -> Exchange {
+  require @tickets.pending is none
+  claim @tickets.pending is none
+  claim if succeeds {
+    result.offer.from == :you and result.offer.given == given and result.offer.wanted == wanted
+  }
+
+  claim if succeeds { is_by_consent(result, old self, self) } else { @tickets == old @tickets }
+
+  @ask_visitor(:you, given, wanted)
+}
+
+// Lets a visitor make one offer, if it has one. An offer to you waits for `answer`.
+pub fn Game.visitor_turn(edit self, seat: Seat) -> Turn {
+  require seat != :you, @tickets.pending is none
+  claim match result {
+    :passed => @tickets == old @tickets
+    :asked_you(offer) => @tickets.holders == (old @tickets).holders and @tickets.pending == offer
+    :asked_visitor(exchange) => is_by_consent(exchange, old self, self)
+  }
+
+  claim if result is :asked_you(offer) { offer.to == :you }
+  claim if result is :asked_you(offer) | :asked_visitor(Exchange { offer, .. }) {
+    (old self).wish_of(seat) == offer
+  }
+
+  // Your tickets never move on a visitor's turn.
+  claim every number in 0..100 {
+    (@tickets.holders[number] == :you) == ((old @tickets).holders[number] == :you)
+  }
+
+  wish = @wish_of(seat) else return :passed
+  {
+    if wish.to != :you {
+      return :asked_visitor(@ask_visitor(seat, wish.given, wish.wanted))
+    }
+
+    offer = @tickets.propose(seat, wish.given, wish.wanted, @clerk.shown)
+    @heard.push(Heard { offer, calls_made: @clerk.calls_made() })
+    :asked_you(offer)
+  } catch _ {
+    panic("a visitor offers its own ticket for someone else's, and neither has been called")
+  }
+}
+
+// Gives your answer to the offer that's waiting.
+pub fn Game.answer(edit self, accepts: Bool) {
+  require @tickets.pending is some(waiting) and waiting.to == :you
+  claim @tickets.pending is none
+  claim if accepts and (old @tickets).pending is some(offer) {
+    is_swapped(offer, (old @tickets).holders, @tickets.holders)
+  } else {
+    @tickets.holders == (old @tickets).holders
+  }
+
+  @tickets.answer(:you, accepts)
+}
+
+fn Game.ask_visitor(edit self, from: Seat, given: Number, wanted: Number) -> Exchange {
+  require @tickets.pending is none
+
+  offer = @tickets.propose(from, given, wanted, @clerk.shown)
+  verdict = @verdict_on(offer)
+  @tickets.answer(offer.to, verdict is :accepts)
+  @heard.push(Heard { offer, calls_made: @clerk.calls_made() })
+  Exchange { offer, verdict }
+}
+
+// Says that the offer was between the owners, that the verdict was its receiver's own, and that the
+// tickets moved only if that was a yes.
+spec fn is_by_consent(exchange: Exchange, before: Game, after: Game) -> Bool {
+  is_between_owners(exchange.offer, before.tickets.holders)
+    and exchange.verdict == before.verdict_on(exchange.offer)
+    and if exchange.verdict is :accepts {
+      is_swapped(exchange.offer, before.tickets.holders, after.tickets.holders)
+    } else {
+      after.tickets.holders == before.tickets.holders
+    }
+}
+
+fn Game.wish_of(self, seat: Seat) -> Offer? {
+  visitor.choose_offer(seat, @notebooks[Int(seat)], @room())
+}
+
+fn Game.verdict_on(self, offer: Offer) -> Verdict {
+  visitor.judge(offer, @notebooks[Int(offer.to)], @room())
+}
+
+fn Game.room(self) -> Room {
+  Room {
+    shown: @clerk.shown,
+    holders: @tickets.holders,
+    heard: @heard,
+    slots: @slots,
+    bystander: @bystander,
+  }
+}

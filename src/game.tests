@@ -1,0 +1,71 @@
+import random
+
+// Plays a whole game in which you make and answer offers at random, and follows the tickets with a
+// plain map that changes only when both owners were heard to agree.
+test "tickets move only by consent, and the true rule is never lost" (seed: Int) {
+  deal = Deal(seed)
+  var game = Game(deal), rng = random.new(seed), holders = Map<Int, Seat>()
+  for number, held_by in deal.holders {
+    if held_by is some(seat) { holders[number] = seat }
+  }
+
+  while not game.clerk.is_closed() {
+    for seat in game.turn_order() {
+      match game.visitor_turn(seat) {
+        :passed => {}
+        :asked_you(offer) => {
+          accepts = rng.chance(0.5)
+          expect offer.from == seat and offer.to == :you
+          game.answer(accepts)
+          follow(offer, accepts, edit holders, game)
+        }
+        :asked_visitor(exchange) => {
+          expect exchange.offer.from == seat and exchange.offer.to != :you
+          follow(exchange.offer, exchange.verdict is :accepts, edit holders, game)
+        }
+      }
+    }
+
+    given = rng.choice(game.tickets.hand(:you)) else panic("you hold tickets")
+    wanted = rng.choice(game.tickets.hand(game.turn_order()[0])) else panic("so do they")
+    if game.clerk.shown.has(given) or game.clerk.shown.has(wanted) {
+      expect game.offer(given, wanted) fails :already_called(_)
+    } else {
+      exchange = game.offer(given, wanted)
+      follow(exchange.offer, exchange.verdict is :accepts, edit holders, game)
+    }
+
+    _ = game.call()
+    expect game.notebooks.all(notebook => notebook.candidates.has(deal.rule))
+  }
+
+  expect game.clerk.shown == deal.rule.finish_day([deal.yesterday])
+  expect Seat.all.all(seat => game.tickets.hand(seat).size == 5)
+}
+
+fn follow(offer: Offer, is_agreed: Bool, edit holders: Map<Int, Seat>, game: Game) {
+  expect holders.get(offer.given) == offer.from and holders.get(offer.wanted) == offer.to
+  expect not game.clerk.shown.has(offer.given) and not game.clerk.shown.has(offer.wanted)
+  if is_agreed {
+    holders[offer.given] = offer.to
+    holders[offer.wanted] = offer.from
+  }
+
+  for number in 0..100 { expect game.tickets.holders[number] == holders.get(number) }
+}
+
+test "a visitor's opening offer doesn't depend on the steps that it wasn't told" (
+  other: Rule,
+  seat: Seat,
+) {
+  deal = Deal { ..Deal(1), slots: [:add, :flip, :jump, :skip] }
+  told = deal.rule
+  rule = match seat {
+    :you => Rule { ..other, stride: told.stride }
+    :ada => Rule { ..other, ending: told.ending }
+    :boris => Rule { ..other, tens: told.tens, scale: told.scale }
+    :cleo => Rule { ..other, divisor: told.divisor }
+  }
+
+  expect Game(Deal { ..deal, rule }).wish_of(seat) == Game(deal).wish_of(seat)
+}
