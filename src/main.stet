@@ -1,8 +1,8 @@
-// Deals a game, and prints the day's calls and its rule.
+// Deals a game, and shows a day on which nobody swaps.
 import cli
-import ./clerk { Clerk }
 import ./deal { Deal }
-import ./rule { Slot }
+import ./game { Game }
+import ./screen
 
 // Swap tickets in an office that calls numbers by a secret rule.
 data Options {
@@ -13,9 +13,17 @@ Options is cli.Cli { seed as "--seed N" }
 
 fn main() -> u8 {
   options = cli.read<Options>("now-serving") catch e { return cli.report(e) }
-  deal = Deal(options.seed else Random.below(1_000_000))
-  var clerk = Clerk(deal.rule, deal.yesterday)
-  while not clerk.is_closed() { Console.print("Now serving {clerk.call().zero_pad(2)}.") }
-  for slot in Slot.all { Console.print(deal.rule.step(slot).describe()) }
+  seed = options.seed else Random.below(1_000_000)
+  deal = Deal(seed)
+  var game = Game(deal)
+  Console.print(screen.welcome(game, seed))
+  while not game.clerk.is_closed() {
+    Console.print(screen.board(game))
+    _ = game.call()
+    Console.print(screen.call(game))
+  }
+
+  rule = game.clerk.revealed_rule() else panic("the office has closed")
+  Console.print(screen.closing(game, rule, deal.holders))
   0
 }

@@ -1,0 +1,165 @@
+// The words that describe the room. They show only what you're allowed to know.
+import unicode
+import ./game { Game }
+import ./rule { Number, Rule, Slot, calls_per_day }
+import ./tickets { Holders, Seat, Tickets }
+import ./waiting { hopeless_minutes, minutes_per_call }
+
+pub table name(seat: Seat) -> Str {
+  :you   => "You"
+  :ada   => "Ada"
+  :boris => "Boris"
+  :cleo  => "Cleo"
+}
+
+pub fn digits(number: Number) -> Text { number.zero_pad(2) }
+
+// The office opens at four, for one hour.
+fn time_of(call: Int) -> Text {
+  minutes = call * minutes_per_call
+  "{4 + minutes / 60}:{(minutes % 60).zero_pad(2)}"
+}
+
+// The form of each step, which everyone knows.
+table outline(slot: Slot) -> Str {
+  :add  => "Add ? (6 to 14)."
+  :flip => "If it ends in ?, reverse its digits."
+  :jump => "If it starts with ?, halve it or double it."
+  :skip => "Skip multiples of ? (4 to 9)."
+}
+
+pub fn welcome(game: Game, seed: Int) -> Text {
+  """
+    NOW SERVING SOME NUMBER (game {seed})
+
+    The clerk makes {calls_per_day} calls between {time_of(0)} and {time_of(calls_per_day)}, and gets each number from
+    the one before it by a secret rule:
+
+    {steps(slot => copy outline(slot))}
+
+    Numbers have two digits: 104 becomes 04, and halves round down. To skip, the
+    clerk counts up by ones, and also passes any number that has been on the board.
+
+    Each ticket costs its holder the minutes until it's called, or {hopeless_minutes} if it never
+    is. Everyone starts with two that will be called and three that won't, at the
+    same total cost. Swap your way to the lowest total.
+
+    Each of you is told one step. The doorman whispers yours, the {game.slots[Int(Seat.you)].name}:
+      "{game.your_step.describe()}"
+
+    {time_of(0)}  The board still shows {digits(game.clerk.shown[0])} from yesterday.
+    """
+}
+
+fn steps(describe: fn(Slot) -> Text) -> Text {
+  Slot.all.map(slot => "  {Int(slot) + 1}. {slot.name.pad_end(4)}  {describe(slot)}").join("\n")
+}
+
+// Announces the latest call.
+pub fn call(game: Game) -> Text {
+  count = game.clerk.calls_made()
+  number = game.clerk.shown[count]
+  reaction = match game.tickets.holders[number] {
+    none => "Nobody stirs."
+    some(:you) => "That's yours!"
+    some(seat) => "{name(seat)} goes up to the counter."
+  }
+
+  "\n{time_of(count)}  Now serving {digits(number)}. {reaction}"
+}
+
+pub fn board(game: Game) -> Text {
+  shown = game.clerk.shown
+  var rows: List<List<Text>> = [["", "knows", "waiting with", "served"]]
+  for seat in Seat.all {
+    hand = game.tickets.hand(seat)
+    rows.push([
+      name(seat),
+      game.slots[Int(seat)].name,
+      listed(hand.filter(ticket => not shown.has(ticket))),
+      listed(shown.filter(ticket => hand.has(ticket))),
+    ])
+  }
+
+  left = (calls_per_day - game.clerk.calls_made()).with_noun("call", "calls")
+  """
+
+    {indented(unicode.format_table(rows, []))}
+      Board: {shown.map(number => digits(number)).join(" > ")}  ({left} left)
+      Your step: {game.your_step.describe()}
+    """
+}
+
+// Reveals the rule, how it made each call, and everyone's total.
+pub fn closing(game: Game, rule: Rule, dealt: Holders) -> Text {
+  told = Map.of(Seat.all, seat => (game.slots[Int(seat)], seat))
+  """
+
+    The shutter comes down. The rule was:
+
+    {steps(slot => "{rule.step(slot).describe().pad_end(38)}({name(told[slot])})")}
+
+    {workings(rule, game.clerk.shown)}
+
+    {scores(game, dealt)}
+    """
+}
+
+fn workings(rule: Rule, day: [Number]) -> Text {
+  var rows: List<List<Text>> = [["", "from", "add", "flip", "jump", "skip", "called"]]
+  for count in 1..day.size {
+    working = rule.work_out(day[..count])
+    rows.push([
+      time_of(count),
+      digits(day[count - 1]),
+      digits(working.added),
+      change(working.added, working.flipped),
+      change(working.flipped, working.jumped),
+      change(working.jumped, working.called),
+      digits(day[count]),
+    ])
+  }
+
+  indented(unicode.format_table(rows, []))
+}
+
+fn change(before: Number, after: Number) -> Text {
+  if after == before { "." } else { digits(after) }
+}
+
+fn scores(game: Game, dealt: Holders) -> Text {
+  day = game.clerk.shown
+  totals = Seat.all.map(seat => waiting.total(game.tickets.hand(seat), day))
+  var rows: List<List<Text>> = [["", "total wait", "saved by swaps", "tickets (minutes)"]]
+  for seat in Seat.all.sorted_by(seat => totals[Int(seat)]) {
+    saved = waiting.total(Tickets(dealt).hand(seat), day) - totals[Int(seat)]
+    hand = game.tickets.hand(seat).sorted_by(ticket => waiting.minutes(ticket, day))
+    rows.push([
+      name(seat),
+      "{totals[Int(seat)]} min",
+      "{saved} min",
+      hand
+        .map(ticket => "{digits(ticket)} ({waiting.minutes(ticket, day)})".pad_end(7))
+        .join(" ")
+        .trim_end(),
+    ])
+  }
+
+  winners = Seat.all.filter(seat => totals[Int(seat)] == totals.min())
+  "{indented(unicode.format_table(rows, [:left, :right, :right]))}\n\n{outcome(winners)}"
+}
+
+fn outcome(winners: [Seat]) -> Text {
+  match winners {
+    [:you] => "You win!"
+    [seat] => "{name(seat)} wins."
+    else => {
+      names = winners.map(seat => name(seat))
+      "{names[..names.size - 1].join(", ")} and {names[names.size - 1]} tie for the shortest wait."
+    }
+  }
+}
+
+fn listed(numbers: [Number]) -> Text { numbers.map(number => digits(number)).join(" ") }
+
+fn indented(block: Str) -> Text { block.lines().map(line => "  {line}").join("\n") }

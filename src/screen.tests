@@ -1,0 +1,64 @@
+import ./deal { Deal }
+
+// In game 1 the calls are 61 71 81 92 02 12 22 16 62 72 82 93.
+fn after_calls(count: Int) -> Game {
+  var game = Game(Deal(1))
+  for _ in 0..count { _ = game.call() }
+  game
+}
+
+test "a call says who is served" {
+  expect call(after_calls(1)) == "\n4:05  Now serving 61. Ada goes up to the counter."
+  expect call(after_calls(2)) == "\n4:10  Now serving 71. That's yours!"
+  expect call(after_calls(5)) == "\n4:25  Now serving 02. Nobody stirs."
+}
+
+test "the board shows every ticket, and the calls so far" {
+  expect board(after_calls(2)) == """
+
+             knows  waiting with    served
+      You    jump   04 75 82 91     71
+      Ada    add    17 68 93 97     61
+      Boris  flip   41 53 55 72 81
+      Cleo   skip   12 15 22 40 57
+      Board: 51 > 61 > 71  (10 calls left)
+      Your step: If it starts with 3, halve it.
+    """
+}
+
+test "the welcome and the board give away your step and no other" (seed: Int) {
+  deal = Deal(seed)
+  game = Game(deal)
+  for text in [welcome(game, seed), board(game)] {
+    for slot in Slot.all {
+      expect text.contains(deal.rule.step(slot).describe()) == (slot == deal.slots[0])
+    }
+  }
+}
+
+test "the closing shows the rule, its workings and the totals" {
+  deal = Deal(1)
+
+  // Pretend that you began with Ada's 61, and she with your 04.
+  var dealt = copy deal.holders
+  dealt.swap(4, 61)
+  lines = closing(after_calls(12), deal.rule, dealt).lines().map(line => "{line}")
+  for line in [
+    "  1. add   Add 10.                               (Ada)",
+    "  4. skip  Skip multiples of 7.                  (Cleo)",
+    "  4:20  81    91   .     .     92    92",
+    "  4:40  22    32   .     16    .     16",
+    "  4:45  16    26   62    .     .     62",
+    "  You       335 min         -85 min  71 (10) 82 (55) 04 (90) 75 (90) 91 (90)",
+    "  Ada       335 min          85 min  61 (5)  93 (60) 17 (90) 68 (90) 97 (90)",
+  ] {
+    expect lines.has(line)
+  }
+}
+
+test outcome {
+  [:you]                => "You win!"
+  [:cleo]               => "Cleo wins."
+  [:you, :ada]          => "You and Ada tie for the shortest wait."
+  [:ada, :boris, :cleo] => "Ada, Boris and Cleo tie for the shortest wait."
+}
