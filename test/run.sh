@@ -1,6 +1,34 @@
 #!/bin/sh
-# Runs the built program, $PROGRAM, in an empty folder.
+# Plays the built program, $PROGRAM, in an empty folder.
 set -eu
 
-"$PROGRAM" > out
-[ "$(grep -c 'Now serving' out)" = 12 ]
+# Checks that the game in the file `out` made twelve different calls, and that the totals add up to
+# what was dealt, since a swap only moves waiting from one player to another.
+check_game() {
+  [ "$(grep -o 'Now serving ..' out | sort -u | wc -l)" -eq 12 ]
+  [ "$(awk '$3 == "min" { total += $2 } END { print total }' out)" -eq 1340 ]
+}
+
+for seed in $(seq 1 40) -9223372036854775808 9223372036854775807; do
+  yes 'yes
+wait' | "$PROGRAM" --seed="$seed" > out
+  check_game
+done
+
+# The same seed and the same lines give the same game.
+echo '91 93' | "$PROGRAM" --seed 1 > out
+echo '91 93' | "$PROGRAM" --seed 1 | cmp - out
+grep -q 'You win!' out
+
+# Every possible offer is made before each call.
+awk 'BEGIN {
+  for (call = 0; call < 12; call++) {
+    for (given = 0; given < 100; given++) for (wanted = 0; wanted < 100; wanted++) print given, wanted
+    print "no\nno\nno\nwait"
+  }
+}' | "$PROGRAM" --seed 2 > out
+check_game
+
+# A line of ten megabytes is just a line that makes no sense.
+head -c 10000000 /dev/zero | tr '\0' 7 | "$PROGRAM" --seed 3 > out
+check_game

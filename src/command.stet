@@ -1,0 +1,51 @@
+// The lines that you can type.
+import ./rule { Number }
+
+pub type Command = swap(given: Number, wanted: Number) | wait | yes | no | board | sit | help | quit
+
+pub const help = """
+  Commands:
+    swap 12 34  offer your 12 for someone's 34 (or just type 12 34)
+    yes, no     answer an offer
+    wait        wait for the next call (or just press Enter)
+    board       show the tickets and the calls so far
+    sit         swap no more, and wait until closing time
+    help        show this list
+    quit        leave now
+  Visitors get suspicious if you pester them, or keep on about one ticket.
+  """
+
+// Returns none for a line that isn't a command.
+pub fn parse(line: [u8]) -> Command? {
+  text = (try line.utf8()).lower_ascii()
+  match text.words().list() {
+    [] | ["wait" | "w"] => :wait
+    ["yes" | "y"] => :yes
+    ["no" | "n"] => :no
+    ["board" | "b"] => :board
+    ["sit"] => :sit
+    ["help" | "h" | "?"] => :help
+    ["quit" | "q"] => :quit
+    [given, wanted] | ["swap" | "s", given, wanted] | ["swap" | "s", given, "for", wanted] =>
+      :swap(try ticket(given), try ticket(wanted))
+    else => none
+  }
+}
+
+fn ticket(word: Str) -> Number? { Number.of(try word.parse_digits(10)) }
+
+test parse {
+  ""                       => :wait
+  "  YES "                 => :yes
+  "n"                      => :no
+  "swap 07 99"             => :swap(7, 99)
+  "swap 7 for 0"           => :swap(7, 0)
+  "12\t34"                 => :swap(12, 34)
+  "swap 12"                => none
+  "swap 12 100"            => none
+  "swap -1 5"              => none
+  "1 99999999999999999999" => none
+  "yes please"             => none
+}
+
+expect parse([0xff]) is none

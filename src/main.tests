@@ -1,0 +1,90 @@
+// These tests play the real program on a simulated machine. In game 1 you hold 04 71 75 82 91, and
+// after the fourth call Boris offers you his hopeless 53 for your 82.
+import server/scenarios { CommandResult, becomes_true, run_command, start_command }
+
+fn with_tool(scene: fn()) { scenarios.run(main, autostart: false, scene) }
+
+// Plays game 1, and expects these lines in this order, with any others between them.
+fn expect_lines(input: Str, expected: [Str]) {
+  with_tool(() => {
+    result = run_command("--seed 1", input: input)
+    expect result.exit_code == 0 and result.stderr == ""
+    expect result.stdout.ends_with("\n")
+
+    var found = List<Text>()
+    for line in result.stdout.lines() {
+      if expected.get(found.size) == line { found.push(line) }
+    }
+
+    expect found.join("\n") == expected.join("\n")
+  })
+}
+
+test "a good swap wins the game" with scenarios {
+  expect_lines("swap 91 93\nsit\n", [
+    `You offer Ada 91 for 93. Ada: "Deal!"`,
+    "  You    jump   04 71 75 82 93",
+    "5:00  Now serving 93. That's yours!",
+    "The shutter comes down. The rule was:",
+    "  You       305 min          30 min  71 (10) 82 (55) 93 (60) 04 (90) 75 (90)",
+    "  Ada       365 min         -30 min  61 (5)  17 (90) 68 (90) 91 (90) 97 (90)",
+    "You win!",
+  ])
+}
+
+test "a yes takes a visitor's offer" with scenarios {
+  expect_lines("\n\n\n\nyes\n", [
+    "Boris offers you 53 for your 82. Yes or no?",
+    "You hand over 82 and take 53.",
+    "4:55  Now serving 82. Boris goes up to the counter.",
+    "Boris wins.",
+  ])
+}
+
+test "nothing but a yes gives your ticket away" with scenarios {
+  reply = each("no\n", "sit\n", "", "\n", "82 53\n", "yes please\n", "board\nhelp\n")
+  expect_lines("\n\n\n\n{reply}", ["You keep 82.", "4:55  Now serving 82. That's yours!"])
+}
+
+test "a mistake is explained, and costs no time" with scenarios {
+  expect_lines("\nyes\n4 100\n17 4\n4 5\n4 71\n4 61\nquit\n", [
+    "4:05  Now serving 61. Ada goes up to the counter.",
+    "There's no offer to answer.",
+    "I didn't follow that. Tickets run from 00 to 99. Try help.",
+    "You don't hold 17. Name your own ticket first.",
+    "Nobody holds 05.",
+    "You already hold 71.",
+    "61 has already been called.",
+    "You walk out of the office.",
+  ])
+}
+
+test "pestering spoils a swap that would have been taken" with scenarios {
+  expect_lines("82 61\n04 61\n75 61\n91 61\n91 93\nquit\n", [
+    `You offer Ada 82 for 61. Ada: "No, thank you."`,
+    `You offer Ada 91 for 93. Ada: "Why so keen? No."`,
+  ])
+}
+
+test "the prompt is shown before the program waits for your line" with scenarios {
+  with_tool(() => {
+    process = start_command("--seed 1")
+    expect becomes_true(1s, () => process.stdout().ends_with("or help.\n"))
+    expect not process.stdout().contains("Now serving")
+
+    process.type_text("\n")
+    expect becomes_true(1s, () => process.stdout().contains("Now serving 61."))
+
+    process.type_text("quit\n")
+    expect process.wait_for_exit(1s) == 0
+    expect not process.stdout().contains("The rule was")
+  })
+}
+
+test "options" with scenarios {
+  with_tool(() => {
+    expect run_command("").stdout.contains("The rule was")
+    expect run_command("--help").stdout.contains("--seed N")
+    expect run_command("--seed soon").exit_code == 2
+  })
+}

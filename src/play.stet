@@ -1,0 +1,108 @@
+// Runs a game at the terminal, a line at a time.
+import io
+import ./command { Command }
+import ./deal { Deal }
+import ./game { Game }
+import ./screen
+import ./talk
+import ./tickets { Offer }
+
+// You've quit before closing time.
+pub type Left {}
+
+// Once you sit down, or your input ends, you make no more offers and refuse any that come.
+unique type Player { input: io.Reader, is_sitting: Bool = false }
+
+pub fn play(seed: Int) {
+  deal = Deal(seed)
+  var game = Game(deal), player = Player { input: io.stdin() }
+  Console.print(screen.welcome(game, seed))
+  while not game.clerk.is_closed() {
+    player.look_at(game)
+    before = game.tickets.holders
+    visitors_make_offers(edit game, edit player)
+    if game.tickets.holders != before { player.look_at(game) }
+
+    player.make_offers(edit game)
+    _ = game.call()
+    Console.print(screen.call(game))
+  }
+
+  rule = game.clerk.revealed_rule() else panic("the office has closed")
+  Console.print(screen.closing(game, rule, deal.holders))
+}
+
+fn visitors_make_offers(edit game: Game, edit player: Player) {
+  // A visitor's offer to you is accepted only if you've just said yes to it.
+  claim before Game.answer(_, accepts) {
+    if accepts { last Player.accepts returned true }
+  }
+
+  for seat in game.turn_order() {
+    match game.visitor_turn(seat) {
+      :passed => {}
+      :asked_visitor(exchange) => Console.print(talk.exchange(exchange))
+      :asked_you(offer) => {
+        accepts = player.accepts(offer, game)
+        game.answer(accepts)
+        Console.print(talk.your_answer(offer, accepts))
+      }
+    }
+  }
+}
+
+fn Player.accepts(edit self, offer: Offer, game: Game) -> Bool {
+  claim if succeeds and result { last Player.ask returned :yes }
+
+  loop {
+    match @ask(talk.question(offer), game) {
+      :yes => return true
+      :no | :sit => return false
+      else => Console.print("Please answer the offer first.")
+    }
+  }
+}
+
+fn Player.make_offers(edit self, edit game: Game) {
+  if @is_sitting { return }
+
+  loop {
+    match @ask(talk.your_move, game) {
+      :swap(given, wanted) => {
+        exchange = game.offer(given, wanted) catch problem {
+          Console.print(talk.objection(problem))
+          continue
+        }
+
+        Console.print(talk.exchange(exchange))
+        if exchange.verdict is :accepts { @look_at(game) }
+      }
+      :wait | :sit => return
+      else => Console.print("There's no offer to answer.")
+    }
+  }
+}
+
+// Prompts until you type a move. The commands that only look or leave are dealt with here.
+fn Player.ask(edit self, prompt: Str, game: Game) -> Command {
+  loop {
+    Console.print(prompt)
+    if @is_sitting { return :sit }
+
+    typed = if @input.read_line() is some(line) { command.parse(line) } else { Command.sit }
+    match typed {
+      none => Console.print("I didn't follow that. Tickets run from 00 to 99. Try help.")
+      some(:board) => @look_at(game)
+      some(:help) => Console.print(command.help)
+      some(:quit) => fail Left {}
+      some(move) => {
+        @is_sitting = move is :sit
+        return move
+      }
+    }
+  }
+}
+
+fn Player.look_at(self, game: Game) {
+  if not @is_sitting { Console.print("{screen.board(game)}\n") }
+}

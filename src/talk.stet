@@ -1,0 +1,40 @@
+// What's said when offers are made and answered.
+import ./game { Exchange }
+import ./screen { digits, name }
+import ./tickets { BadOffer, Offer }
+
+pub const your_move = "Your move: swap YOURS THEIRS, Enter to wait, or help."
+
+pub fn question(offer: Offer) -> Text {
+  "{name(offer.from)} offers you {digits(offer.given)} for your {digits(offer.wanted)}. Yes or no?"
+}
+
+pub fn your_answer(offer: Offer, accepts: Bool) -> Text {
+  if accepts {
+    "You hand over {digits(offer.wanted)} and take {digits(offer.given)}."
+  } else {
+    "You keep {digits(offer.wanted)}."
+  }
+}
+
+pub fn exchange(exchange: Exchange) -> Text {
+  offer = exchange.offer
+  verb = if offer.from is :you { "offer" } else { "offers" }
+  reply = match exchange.verdict {
+    :accepts => "\"Deal!\""
+    :not_interested => "\"No, thank you.\""
+    :suspicious => "\"Why so keen? No.\""
+  }
+
+  terms = "{digits(offer.given)} for {digits(offer.wanted)}"
+  "{name(offer.from)} {verb} {name(offer.to)} {terms}. {name(offer.to)}: {reply}"
+}
+
+pub fn objection(problem: BadOffer) -> Text {
+  match problem {
+    :not_yours(number) => "You don't hold {digits(number)}. Name your own ticket first."
+    :nobody_holds(number) => "Nobody holds {digits(number)}."
+    :already_yours(number) => "You already hold {digits(number)}."
+    :already_called(number) => "{digits(number)} has already been called."
+  }
+}
