@@ -1,7 +1,16 @@
 // The lines that you can type.
 import ./rule { Number }
 
-pub type Command = swap(given: Number, wanted: Number) | wait | yes | no | board | sit | help | quit
+pub type Command =
+  | swap(given: Number, wanted: Number)
+  | wait
+  | yes
+  | no
+  | board
+  | notes
+  | sit
+  | help
+  | quit
 
 pub const help = """
   Commands:
@@ -9,6 +18,7 @@ pub const help = """
     yes, no     answer an offer
     wait        wait for the next call (or just press Enter)
     board       show the tickets and the calls so far
+    notes       show which rules still fit, and what they predict
     sit         swap no more, and wait until closing time
     help        show this list
     quit        leave now
@@ -23,6 +33,7 @@ pub fn parse(line: [u8]) -> Command? {
     ["yes" | "y"] => :yes
     ["no" | "n"] => :no
     ["board" | "b"] => :board
+    ["notes"] => :notes
     ["sit"] => :sit
     ["help" | "h" | "?"] => :help
     ["quit" | "q"] => :quit

@@ -13,7 +13,7 @@ pub type Game {
   pub readonly slots: [Slot; 4],
   pub readonly your_step: Step,
   notebooks: [Notebook; 4],
-  bystander: Notebook,
+  pub readonly bystander: Notebook,
   heard: List<Heard> = [],
 }
   // The rule is fixed before play.

@@ -34,7 +34,7 @@ test "a good swap wins the game" with scenarios {
 
 test "a yes takes a visitor's offer" with scenarios {
   expect_lines("\n\n\n\nyes\n", [
-    "Boris offers you 53 for your 82. Yes or no?",
+    "Boris offers you 53 for your 82. Yes, no or notes?",
     "You hand over 82 and take 53.",
     "4:55  Now serving 82. Boris goes up to the counter.",
     "Boris wins.",
@@ -42,7 +42,7 @@ test "a yes takes a visitor's offer" with scenarios {
 }
 
 test "nothing but a yes gives your ticket away" with scenarios {
-  reply = each("no\n", "sit\n", "", "\n", "82 53\n", "yes please\n", "board\nhelp\n")
+  reply = each("no\n", "sit\n", "", "\n", "82 53\n", "yes please\n", "board\nnotes\nhelp\n")
   expect_lines("\n\n\n\n{reply}", ["You keep 82.", "4:55  Now serving 82. That's yours!"])
 }
 

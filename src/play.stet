@@ -3,6 +3,7 @@ import io
 import ./command { Command }
 import ./deal { Deal }
 import ./game { Game }
+import ./notes
 import ./screen
 import ./talk
 import ./tickets { Offer }
@@ -93,6 +94,7 @@ fn Player.ask(edit self, prompt: Str, game: Game) -> Command {
     match typed {
       none => Console.print("I didn't follow that. Tickets run from 00 to 99. Try help.")
       some(:board) => @look_at(game)
+      some(:notes) => Console.print(notes.page(game))
       some(:help) => Console.print(command.help)
       some(:quit) => fail Left {}
       some(move) => {

@@ -162,4 +162,4 @@ fn outcome(winners: [Seat]) -> Text {
 
 fn listed(numbers: [Number]) -> Text { numbers.map(number => digits(number)).join(" ") }
 
-fn indented(block: Str) -> Text { block.lines().map(line => "  {line}").join("\n") }
+pub fn indented(block: Str) -> Text { block.lines().map(line => "  {line}").join("\n") }

@@ -3,10 +3,10 @@ import ./game { Exchange }
 import ./screen { digits, name }
 import ./tickets { BadOffer, Offer }
 
-pub const your_move = "Your move: swap YOURS THEIRS, Enter to wait, or help."
+pub const your_move = "Your move: swap YOURS THEIRS, Enter to wait, notes or help."
 
 pub fn question(offer: Offer) -> Text {
-  "{name(offer.from)} offers you {digits(offer.given)} for your {digits(offer.wanted)}. Yes or no?"
+  "{name(offer.from)} offers you {digits(offer.given)} for your {digits(offer.wanted)}. Yes, no or notes?"
 }
 
 pub fn your_answer(offer: Offer, accepts: Bool) -> Text {
