@@ -1,5 +1,5 @@
 // These tests play the real program on a simulated machine. In game 1 you hold 04 71 75 82 91, and
-// after the fourth call Boris offers you his hopeless 53 for your 82.
+// after the third call Boris offers you his hopeless 41 for your 82.
 import server/scenarios { CommandResult, becomes_true, run_command, start_command }
 
 fn with_tool(scene: fn()) { scenarios.run(main, autostart: false, scene) }
@@ -27,23 +27,23 @@ test "a good swap wins the game" with scenarios {
     "5:00  Now serving 93. That's yours!",
     "The shutter comes down. The rule was:",
     "  You       305 min          30 min  71 (10) 82 (55) 93 (60) 04 (90) 75 (90)",
-    "  Ada       365 min         -30 min  61 (5)  17 (90) 68 (90) 91 (90) 97 (90)",
+    "  Ada       365 min         -30 min  61 (5)  17 (90) 55 (90) 91 (90) 97 (90)",
     "You win!",
   ])
 }
 
 test "a yes takes a visitor's offer" with scenarios {
-  expect_lines("\n\n\n\nyes\n", [
-    "Boris offers you 53 for your 82. Yes, no or notes?",
-    "You hand over 82 and take 53.",
+  expect_lines("\n\n\nyes\n", [
+    "Boris offers you 41 for your 82. Yes, no or notes?",
+    "You hand over 82 and take 41.",
     "4:55  Now serving 82. Boris goes up to the counter.",
     "Boris wins.",
   ])
 }
 
 test "nothing but a yes gives your ticket away" with scenarios {
-  reply = each("no\n", "sit\n", "", "\n", "82 53\n", "yes please\n", "board\nnotes\nhelp\n")
-  expect_lines("\n\n\n\n{reply}", ["You keep 82.", "4:55  Now serving 82. That's yours!"])
+  reply = each("no\n", "sit\n", "", "\n", "82 41\n", "yes please\n", "board\nnotes\nhelp\n")
+  expect_lines("\n\n\n{reply}", ["You keep 82.", "4:55  Now serving 82. That's yours!"])
 }
 
 test "a mistake is explained, and costs no time" with scenarios {
@@ -60,7 +60,8 @@ test "a mistake is explained, and costs no time" with scenarios {
 }
 
 test "pestering spoils a swap that would have been taken" with scenarios {
-  expect_lines("82 61\n04 61\n75 61\n91 61\n91 93\nquit\n", [
+  pestering = "82 61\n".repeat(10)
+  expect_lines("{pestering}91 93\nquit\n", [
     `You offer Ada 82 for 61. Ada: "No, thank you."`,
     `You offer Ada 91 for 93. Ada: "Why so keen? No."`,
   ])

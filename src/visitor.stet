@@ -23,15 +23,15 @@ pub type Verdict = accepts | not_interested | suspicious
 type Percent = Int where 0 <= it <= 100
 
 // A visitor doesn't bother to ask for less than this.
-const least_saving_seconds = 2 * 60
+const least_saving_seconds = 30
 
-const suspicion_per_eager_offer = 25
+const suspicion_per_eager_offer = 10
 
 // How suspicious each visitor is of a first offer. You make up your own mind.
 table wariness(seat: Seat) -> Percent {
   :you or :ada => 0
-  :boris       => 10
-  :cleo        => 30
+  :boris       => 5
+  :cleo        => 15
 }
 
 // Looks for a swap that's good by the visitor's own notebook, but that a bystander would think is

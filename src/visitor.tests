@@ -32,7 +32,9 @@ test "a visitor takes a likelier ticket, and refuses one that's worse or no bett
 }
 
 test "the same offer is refused once it has been made eagerly" {
-  expect verdict_after(1, unsure(), given: 18, wanted: 19) == :suspicious
+  // Ada expects to save 10 minutes, and fears to lose 30. So a doubt of 25% or more puts her off.
+  expect verdict_after(2, unsure(), given: 18, wanted: 19) == :accepts
+  expect verdict_after(3, unsure(), given: 18, wanted: 19) == :suspicious
 }
 
 test "no amount of eagerness puts a visitor off a sure thing" {
