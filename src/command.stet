@@ -56,6 +56,7 @@ test parse {
   "swap 12 100"            => none
   "swap -1 5"              => none
   "1 99999999999999999999" => none
+  "dance"                  => none
   "yes please"             => none
 }
 

@@ -19,6 +19,14 @@ pub type Game {
   // The rule is fixed before play.
   claim every method { @clerk.secret() == (old @clerk).secret() }
 
+  // No call is forgotten, so the clerk can't make it again.
+  claim every method {
+    @clerk.shown[..(old @clerk).shown.size] == (old @clerk).shown
+  }
+
+  // The step that you're told is true.
+  claim @your_step == @clerk.secret().step(@slots[Int(Seat.you)])
+
   // A ticket that has been called stays with its holder.
   claim every method {
     every number in (old @clerk).shown {

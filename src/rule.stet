@@ -56,6 +56,7 @@ pub fn Rule.next(self, shown: [Number]) -> Number {
   require 1 <= shown.size <= calls_per_day
   claim not shown.has(result)
   claim result % @divisor != 0
+  claim never panics
 
   @work_out(shown).called
 }
@@ -79,11 +80,18 @@ fn first_callable(from: Number, divisor: Divisor, shown: [Number]) -> Number {
   require shown.size <= calls_per_day
 
   for offset in 0..100 {
+    invariant every passed in 0..100 {
+      if (passed + 100 - from) % 100 < offset { passed % divisor == 0 or shown.has(passed) }
+    }
+
     number = (from + offset) % 100
     if number % divisor != 0 and not shown.has(number) { return number }
   }
 
-  panic("at least 75 numbers aren't multiples, and a day can't use them up")
+  // These 13 numbers are 1 or primes over 9, so none is a multiple, and 12 calls can't use them up.
+  spec spare: [Number] = [1, 11, 13, 17, 19, 23, 29, 31, 37, 41, 43, 47, 53]
+  proof pigeonhole(spare, number => number, shown)
+  panic("there's always a number left to call")
 }
 
 const rule_count = 9 * 10 * 10 * 2 * 6
