@@ -4,7 +4,7 @@ import ./clerk { Clerk }
 import ./deal { Deal }
 import ./notebook { Notebook }
 import ./rule { Number, Rule, Slot, Step }
-import ./tickets { Offer, Seat, Tickets, is_between_owners, is_swapped }
+import ./tickets { Offer, Seat, Tickets, can_offer, is_between_owners, is_swapped }
 import ./visitor { Heard, Room, Verdict }
 
 pub type Game {
@@ -52,7 +52,7 @@ pub type Game {
     @bystander.candidates.has(rule) == explains(rule, @clerk.shown)
   }
 
-  // No call is made while an offer waits for its answer.
+  // An offer that's waiting for its answer is for tickets that haven't been called.
   claim if @tickets.pending is some(offer) {
     not @clerk.shown.has(offer.given) and not @clerk.shown.has(offer.wanted)
   }
@@ -105,6 +105,7 @@ pub fn Game.call(edit self) -> Number {
 pub fn Game.offer(edit self, given: Number, wanted: Number) -> Exchange {
   require @tickets.pending is none
   claim @tickets.pending is none
+  claim succeeds == can_offer(:you, given, wanted, (old @tickets).holders, @clerk.shown)
   claim if succeeds {
     result.offer.from == :you and result.offer.given == given and result.offer.wanted == wanted
   }

@@ -33,6 +33,20 @@ pub spec fn is_between_owners(offer: Offer, holders: Holders) -> Bool {
     and holders[offer.wanted] == offer.to
 }
 
+pub spec fn can_offer(
+  from: Seat,
+  given: Number,
+  wanted: Number,
+  holders: Holders,
+  shown: [Number],
+) -> Bool {
+  holders[given] == from
+    and holders[wanted] is not none
+    and holders[wanted] != from
+    and not shown.has(given)
+    and not shown.has(wanted)
+}
+
 // Says that the offer's two tickets changed hands, and that no other did.
 pub spec fn is_swapped(offer: Offer, before: Holders, after: Holders) -> Bool {
   after[offer.given] == offer.to and after[offer.wanted] == offer.from and every number in 0..100 {
@@ -68,12 +82,7 @@ pub fn Tickets.propose(
 ) -> Offer {
   require @pending is none
   claim @holders == old @holders
-  claim succeeds
-    == (@holders[given] == from
-      and @holders[wanted] is not none
-      and @holders[wanted] != from
-      and not shown.has(given)
-      and not shown.has(wanted))
+  claim succeeds == can_offer(from, given, wanted, @holders, shown)
   claim if succeeds {
     @pending == result and result.from == from and result.given == given and result.wanted == wanted
   } else {
