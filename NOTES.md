@@ -13,3 +13,19 @@
 5. Each ticket has one holder. No ticket appears or vanishes, and a called ticket stays where it is.
 6. A computer visitor knows only its own step and what everyone can see.
 7. The totals at the end are the true waits of the tickets that each player holds.
+
+## Other rules that a player would notice
+- A rule always has the same four kinds of step, in the same order. Everyone knows who was told which.
+- Every step changes a number at least once in the day, and two of them don't until its second half.
+- Yesterday's number starts the rule off. It's on no ticket, and is never called.
+- Everyone is dealt one early call, the call that's as far from the end, and three hopeless numbers.
+  So all totals start at 335 minutes. Equal totals share the win.
+- Tickets and offers are public, and swaps are one for one.
+- Before each call, each visitor may make one offer, and then you may make any number.
+- A visitor offers only a swap that's good by its own notebook and doesn't look bad to a bystander,
+  and never for a pair of tickets that has come up before.
+- A visitor judges an offer by what it expects to save, and by the worst that the asker's step could
+  mean. The worst case counts for more with each offer that the asker has made to it since the last
+  call, or has ever made about either ticket. Suspicion never stops it from taking a sure gain.
+- The end of input counts as `sit`: every later offer is refused, and the day is played out.
+  `quit` reveals nothing. Both exit with 0.

@@ -1,3 +1,53 @@
 # Now Serving Some Number
 
-A ticket-swapping game for the terminal. SPEC.md describes it.
+A ticket-swapping game for the terminal. The clerk makes twelve calls by a secret rule of four
+steps, such as "add 10; if it ends in 6, reverse its digits; if it starts with 3, halve it; skip
+multiples of 7". You and three computer visitors are each told one step, and hold five tickets.
+Between calls, anyone can offer to swap a ticket for another.
+
+A ticket costs you the minutes until it's called, or 90 if it never is. At closing time the rule is
+revealed with everyone's total wait, and the lowest total wins.
+
+## Playing
+    stet build
+    tmp/main             # a random game
+    tmp/main --seed 1    # the game with this number
+
+| Type | To |
+|-|-|
+| `swap 91 93`, or `91 93` | offer your 91 for someone's 93 |
+| `yes`, `no` | answer an offer |
+| Enter, or `wait` | wait for the next call |
+| `notes` | see which rules still fit what you know, and what they predict for each ticket |
+| `board` | see the tickets and the calls so far |
+| `sit` | swap no more, and wait until closing time |
+| `help`, `quit` | list the commands, or leave |
+
+For a quick win, try `echo 'swap 91 93' | tmp/main --seed 1`.
+
+- Offer tickets that look good to a bystander, but that your step says are poor. `notes` shows both.
+- A visitor who wants your ticket probably knows something. They think the same of you, and more so
+  each time you pester them. Ada is the most trusting, and Cleo the least.
+- Eight of the twelve calls are on somebody's ticket. No notebook takes that into account, but you can.
+
+## What's proved
+- The rule never changes during a game, every call follows it, and no number is called twice. The
+  clerk always finds a number to call.
+- The step that you're told is true.
+- Each player's candidates are exactly the rules that fit their own step and the calls so far. So the
+  true rule is always among them.
+- Each ticket has one holder. None appears or vanishes, and a called ticket stays where it is.
+- Tickets move only in a swap that one owner offered and the other accepted, and then just those two
+  move. A visitor's offer to you goes through only after a yes. Reading your typed line as a yes or
+  as an offer is only tested.
+- A visitor never accepts a swap that its own forecast says is a loss. The forecast is only tested.
+- A ticket waits five minutes for each call up to its own, or 90 if it's never called. Adding up and
+  printing the totals is only tested.
+
+## What's only tested
+- Each step does the arithmetic that its description says.
+- The deal gives everyone the same total.
+- Visitors choose sensible offers without peeking at other steps, and grow suspicious of eager ones.
+- What's printed, including that the welcome and the board give away no step but yours.
+
+That a visitor never offers a ticket that was already called is checked as the game runs.
