@@ -1,5 +1,4 @@
 // One hour in the office: the clerk, the tickets, and what each player knows.
-import arrays
 import ./clerk { Clerk }
 import ./deal { Deal }
 import ./notebook { Notebook }
@@ -7,12 +6,14 @@ import ./rule { Number, Rule, Slot, Step }
 import ./tickets { Offer, Seat, Tickets, can_offer, is_between_owners, is_swapped }
 import ./visitor { Heard, Room, Verdict }
 
+type Notebooks = List<Notebook> where it.size == 4
+
 pub type Game {
   pub readonly clerk: Clerk,
   pub readonly tickets: Tickets,
   pub readonly slots: [Slot; 4],
   pub readonly your_step: Step,
-  notebooks: [Notebook; 4],
+  notebooks: Notebooks,
   pub readonly bystander: Notebook,
   heard: List<Heard> = [],
 }
@@ -76,7 +77,7 @@ pub fn Game.new(deal: Deal) -> Game {
     tickets: Tickets(deal.holders),
     slots: deal.slots,
     your_step: deal.rule.step(deal.slots[Int(Seat.you)]),
-    notebooks: arrays.map(deal.slots, slot => bystander.knowing(slot, deal.rule.step(slot))),
+    notebooks: deal.slots.map(slot => bystander.knowing(slot, deal.rule.step(slot))),
     bystander,
   }
 }
