@@ -40,6 +40,8 @@ For a quick win, try `echo 'swap 91 93' | tmp/main --seed 1`.
 - Tickets move only in a swap that one owner offered and the other accepted, and then just those two
   move. A visitor's offer to you goes through only after a yes. Reading your typed line as a yes or
   as an offer is only tested.
+- A visitor offers only its own ticket for someone else's, and never one that has been called. Neither
+  making an offer nor judging one can crash the game.
 - A visitor never accepts a swap that its own forecast says is a loss. The forecast is only tested.
 - A ticket waits five minutes for each call up to its own, or 90 if it's never called. Adding up and
   printing the totals is only tested.
@@ -49,5 +51,3 @@ For a quick win, try `echo 'swap 91 93' | tmp/main --seed 1`.
 - The deal gives everyone the same total.
 - Visitors choose sensible offers without peeking at other steps, and grow suspicious of eager ones.
 - What's printed, including that the welcome and the board give away no step but yours.
-
-That a visitor never offers a ticket that was already called is checked as the game runs.

@@ -3,6 +3,12 @@ import ./notebook { Notebook }
 import ./rule { History, Number }
 import ./waiting
 
+// An average wait. It's in seconds, so that small differences aren't rounded away.
+pub type Wait = Int where 0 <= it <= waiting.hopeless_minutes * 60
+
+// One wait less another.
+pub type Saving = Int where -waiting.hopeless_minutes * 60 <= it <= waiting.hopeless_minutes * 60
+
 // `days` has the whole day as each candidate rule would play it out.
 pub type Forecast { days: List<History> } where days.size > 0
 
@@ -12,12 +18,13 @@ pub fn Forecast.new(notebook: Notebook, shown: History) -> Forecast {
   Forecast { days: notebook.candidates.map(rule => rule.finish_day(shown)) }
 }
 
-// The ticket's average wait. It's in seconds, so that small differences aren't rounded away.
-pub fn Forecast.wait_seconds(self, ticket: Number) -> Int {
+pub fn Forecast.wait_seconds(self, ticket: Number) -> Wait {
+  claim never panics
+
   @days.sum(day => waiting.minutes(ticket, day)) * 60 / @days.size
 }
 
 // The seconds that someone can expect to save by a swap, which are negative if it's a bad one.
-pub fn Forecast.saving(self, gives: Number, gets: Number) -> Int {
+pub fn Forecast.saving(self, gives: Number, gets: Number) -> Saving {
   @wait_seconds(gives) - @wait_seconds(gets)
 }

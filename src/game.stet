@@ -105,6 +105,7 @@ pub fn Game.call(edit self) -> Number {
 // Makes your offer to whoever holds `wanted`, who answers at once.
 pub fn Game.offer(edit self, given: Number, wanted: Number) -> Exchange {
   require @tickets.pending is none
+  claim never panics
   claim @tickets.pending is none
   claim succeeds == can_offer(:you, given, wanted, (old @tickets).holders, @clerk.shown)
   claim if succeeds {
@@ -119,6 +120,8 @@ pub fn Game.offer(edit self, given: Number, wanted: Number) -> Exchange {
 // Lets a visitor make one offer, if it has one. An offer to you waits for `answer`.
 pub fn Game.visitor_turn(edit self, seat: Seat) -> Turn {
   require seat != :you, @tickets.pending is none
+  claim never panics
+  claim (result is :passed) == ((old self).wish_of(seat) is none)
   claim match result {
     :passed => @tickets == old @tickets
     :asked_you(offer) => @tickets.holders == (old @tickets).holders and @tickets.pending == offer

@@ -30,6 +30,10 @@ pub fn Notebook.hear(edit self, shown: [Number], called: Number) {
 }
 
 pub fn Notebook.possible_steps(self, slot: Slot) -> List<Step> {
+  claim every step in result {
+    any rule in @candidates { rule.step(slot) == step }
+  }
+
   var steps = List<Step>()
   for rule in @candidates { steps.push_unique(rule.step(slot)) }
   steps

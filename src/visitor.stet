@@ -1,6 +1,6 @@
 // How a computer visitor makes and answers offers. Nothing here can reach the clerk, or anyone
 // else's notebook.
-import ./forecast { Forecast }
+import ./forecast { Forecast, Saving, Wait }
 import ./notebook { Notebook }
 import ./rule { History, Number, Slot }
 import ./tickets { Holders, Offer, Seat, is_between_owners }
@@ -37,9 +37,9 @@ table wariness(seat: Seat) -> Percent {
 // Looks for a swap that's good by the visitor's own notebook, but that a bystander would think is
 // no loss for the other side. Those are the swaps that its secret step is good for.
 pub fn choose_offer(seat: Seat, notebook: Notebook, room: Room) -> Offer? {
-  claim if result is some(offer) {
-    offer.from == seat and is_between_owners(offer, room.holders)
-  }
+  require notebook.candidates.size > 0, room.bystander.candidates.size > 0
+  claim if result is some(offer) { is_open_to(seat, offer, room) }
+  claim never panics
 
   prices = price_tickets(notebook, room)
   possible_offers(seat, room)
@@ -47,10 +47,17 @@ pub fn choose_offer(seat: Seat, notebook: Notebook, room: Room) -> Offer? {
     .max_by(offer => appeal(offer, prices))
 }
 
+// Says that the seat offers its own ticket for someone else's, and that neither has been called.
+spec fn is_open_to(seat: Seat, offer: Offer, room: Room) -> Bool {
+  offer.from == seat
+    and is_between_owners(offer, room.holders)
+    and not room.shown.has(offer.given)
+    and not room.shown.has(offer.wanted)
+}
+
 fn possible_offers(from: Seat, room: Room) -> List<Offer> {
-  claim every offer in result {
-    offer.from == from and is_between_owners(offer, room.holders)
-  }
+  claim every offer in result { is_open_to(from, offer, room) }
+  claim never panics
 
   var offers = List<Offer>()
   for given, owner in room.holders {
@@ -66,9 +73,15 @@ fn possible_offers(from: Seat, room: Room) -> List<Offer> {
 }
 
 // A ticket's expected wait in seconds, by the visitor's own notebook and by a bystander's.
-type Price { own: Int, common: Int }
+type Price { own: Wait, common: Wait }
 
 fn price_tickets(notebook: Notebook, room: Room) -> Map<Number, Price> {
+  require notebook.candidates.size > 0, room.bystander.candidates.size > 0
+  claim never panics
+  claim every ticket: Number {
+    if room.holders[ticket] is not none { result.has(ticket) }
+  }
+
   own = Forecast(notebook, room.shown)
   common = Forecast(room.bystander, room.shown)
   var prices = Map<Number, Price>()
@@ -100,6 +113,9 @@ fn was_tried(offer: Offer, heard: [Heard]) -> Bool {
 // Answers an offer that was put to the visitor with this notebook. `room.heard` doesn't have it
 // yet.
 pub fn judge(offer: Offer, notebook: Notebook, room: Room) -> Verdict {
+  require notebook.candidates.size > 0
+  claim never panics
+
   // A visitor never takes a swap that it expects to lose by.
   claim if result is :accepts { saving_for_receiver(offer, notebook, room.shown) > 0 }
 
@@ -115,7 +131,7 @@ pub fn judge(offer: Offer, notebook: Notebook, room: Room) -> Verdict {
   weigh(expected, feared, suspicion(offer.to, eagerness(offer, room.heard, room.shown.size - 1)))
 }
 
-fn saving_for_receiver(offer: Offer, notebook: Notebook, shown: History) -> Int {
+fn saving_for_receiver(offer: Offer, notebook: Notebook, shown: History) -> Saving {
   Forecast(notebook, shown).saving(gives: offer.wanted, gets: offer.given)
 }
 
@@ -134,7 +150,7 @@ fn suspicion(seat: Seat, eager_offers: Size) -> Percent {
 }
 
 // The more suspicious a visitor is, the more it goes by what it fears and not by what it expects.
-fn weigh(expected: Int, feared: Int, doubt: Percent) -> Verdict {
+fn weigh(expected: Saving, feared: Saving, doubt: Percent) -> Verdict {
   require feared <= expected
   claim if result is :accepts { expected > 0 }
   claim if feared > 0 { result is :accepts }
@@ -145,8 +161,8 @@ fn weigh(expected: Int, feared: Int, doubt: Percent) -> Verdict {
 
 pub proof fn eagerness_never_helps(
   seat: Seat,
-  expected: Int,
-  feared: Int,
+  expected: Saving,
+  feared: Saving,
   fewer: Size,
   more: Size,
 ) {

@@ -76,3 +76,9 @@ test "a visitor unloads a ticket that only it knows is hopeless, but asks just o
     room => choose_offer(:cleo, notebook, room),
   ) is none
 }
+
+test "a visitor leaves called tickets out of its offers" {
+  hands: List<(Number, Seat)> = [(18, :cleo), (81, :cleo), (19, :ada), (82, :ada)]
+  expect in_room(hands, [], room => possible_offers(:cleo, room))
+    == [Offer { from: :cleo, given: 18, to: :ada, wanted: 19 }]
+}
