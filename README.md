@@ -42,6 +42,7 @@ For a quick win, try `echo 'swap 91 93' | tmp/main --seed 1`.
   as an offer is only tested.
 - A visitor offers only its own ticket for someone else's, and never one that has been called. Neither
   making an offer nor judging one can crash the game.
+- Every offer is remembered, and a visitor never asks about a pair of tickets that has come up before.
 - A visitor never accepts a swap that its own forecast says is a loss. The forecast is only tested.
 - A ticket waits five minutes for each call up to its own, or 90 if it's never called. Adding up and
   printing the totals is only tested.

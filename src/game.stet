@@ -3,7 +3,7 @@ import ./clerk { Clerk }
 import ./deal { Deal }
 import ./notebook { Notebook }
 import ./rule { Number, Rule, Slot, Step }
-import ./tickets { Offer, Seat, Tickets, can_offer, is_between_owners, is_swapped }
+import ./tickets { Offer, Seat, Tickets, can_offer, is_about, is_between_owners, is_swapped }
 import ./visitor { Heard, Room, Verdict }
 
 type Notebooks = List<Notebook> where it.size == 4
@@ -58,6 +58,17 @@ pub type Game {
     not @clerk.shown.has(offer.given) and not @clerk.shown.has(offer.wanted)
   }
 
+  // No offer is forgotten.
+  claim every method { (old @heard).is_prefix_of(@heard) }
+
+  // A visitor never asks about a pair of tickets that has come up before.
+  claim every later in 0..@heard.size {
+    offer = @heard[later].offer
+    offer.from == :you or every earlier in 0..later {
+      not is_about(@heard[earlier].offer, offer.given, offer.wanted)
+    }
+  }
+
 spec fn explains(rule: Rule, shown: [Number]) -> Bool {
   every call in 1..shown.size { rule.next(shown[..call]) == shown[call] }
 }
@@ -69,7 +80,7 @@ pub type Turn = passed | asked_you(Offer) | asked_visitor(Exchange)
 
 pub fn Game.new(deal: Deal) -> Game {
   claim result.clerk.secret() == deal.rule and result.tickets.holders == deal.holders
-  claim result.tickets.pending is none
+  claim result.tickets.pending is none and result.heard.is_empty()
 
   bystander = Notebook()
   Game {
@@ -92,7 +103,7 @@ pub fn Game.turn_order(self) -> List<Seat> {
 
 pub fn Game.call(edit self) -> Number {
   require not @clerk.is_closed(), @tickets.pending is none
-  claim @tickets == old @tickets
+  claim @tickets == old @tickets and @heard == old @heard
   claim @clerk.shown == (old @clerk).shown + [result]
 
   before = copy @clerk.shown
@@ -113,6 +124,7 @@ pub fn Game.offer(edit self, given: Number, wanted: Number) -> Exchange {
   }
 
   claim if succeeds { is_by_consent(result, old self, self) } else { @tickets == old @tickets }
+  claim if succeeds { is_recorded(result.offer, old self, self) } else { @heard == old @heard }
 
   @ask_visitor(:you, given, wanted)
 }
@@ -123,14 +135,14 @@ pub fn Game.visitor_turn(edit self, seat: Seat) -> Turn {
   claim never panics
   claim (result is :passed) == ((old self).wish_of(seat) is none)
   claim match result {
-    :passed => @tickets == old @tickets
+    :passed => @tickets == old @tickets and @heard == old @heard
     :asked_you(offer) => @tickets.holders == (old @tickets).holders and @tickets.pending == offer
     :asked_visitor(exchange) => is_by_consent(exchange, old self, self)
   }
 
   claim if result is :asked_you(offer) { offer.to == :you }
   claim if result is :asked_you(offer) | :asked_visitor(Exchange { offer, .. }) {
-    (old self).wish_of(seat) == offer
+    (old self).wish_of(seat) == offer and is_recorded(offer, old self, self)
   }
 
   // Your tickets never move on a visitor's turn.
@@ -155,7 +167,7 @@ pub fn Game.visitor_turn(edit self, seat: Seat) -> Turn {
 // Gives your answer to the offer that's waiting.
 pub fn Game.answer(edit self, accepts: Bool) {
   require @tickets.pending is some(waiting) and waiting.to == :you
-  claim @tickets.pending is none
+  claim @tickets.pending is none and @heard == old @heard
   claim if accepts and (old @tickets).pending is some(offer) {
     is_swapped(offer, (old @tickets).holders, @tickets.holders)
   } else {
@@ -167,6 +179,8 @@ pub fn Game.answer(edit self, accepts: Bool) {
 
 fn Game.ask_visitor(edit self, from: Seat, given: Number, wanted: Number) -> Exchange {
   require @tickets.pending is none
+  proved require from == :you
+    or every earlier in @heard { not is_about(earlier.offer, given, wanted) }
 
   offer = @tickets.propose(from, given, wanted, @clerk.shown)
   verdict = @verdict_on(offer)
@@ -185,6 +199,11 @@ spec fn is_by_consent(exchange: Exchange, before: Game, after: Game) -> Bool {
     } else {
       after.tickets.holders == before.tickets.holders
     }
+}
+
+// Says that the record has gained this offer, with the time when it was made, and no other.
+spec fn is_recorded(offer: Offer, before: Game, after: Game) -> Bool {
+  after.heard == before.heard + [Heard { offer, calls_made: before.clerk.calls_made() }]
 }
 
 fn Game.wish_of(self, seat: Seat) -> Offer? {

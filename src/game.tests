@@ -54,6 +54,26 @@ fn follow(offer: Offer, is_agreed: Bool, edit holders: Map<Int, Seat>, game: Gam
   for number in 0..100 { expect game.tickets.holders[number] == holders.get(number) }
 }
 
+// Keeps its own list of the pairs that have come up, so it doesn't trust the game's record.
+test "a visitor never asks about the same two tickets twice in a game" {
+  var game = Game(Deal(each(1..=4))), pairs = List<(Number, Number)>()
+  while not game.clerk.is_closed() {
+    for seat in game.turn_order() {
+      turn = game.visitor_turn(seat)
+      if turn is :asked_you(_) { game.answer(false) }
+      if turn is :asked_you(offer) | :asked_visitor(Exchange { offer, .. }) {
+        pair = (min(offer.given, offer.wanted), max(offer.given, offer.wanted))
+        expect not pairs.has(pair)
+        pairs.push(pair)
+      }
+    }
+
+    _ = game.call()
+  }
+
+  expect pairs.size > 3
+}
+
 test "a visitor's opening offer doesn't depend on the steps that it wasn't told" (
   other: Rule,
   seat: Seat,

@@ -47,6 +47,11 @@ pub spec fn can_offer(
     and not shown.has(wanted)
 }
 
+// Says that the offer is about these two tickets, whichever way round.
+pub spec fn is_about(offer: Offer, one: Number, other: Number) -> Bool {
+  (offer.given == one and offer.wanted == other) or (offer.given == other and offer.wanted == one)
+}
+
 // Says that the offer's two tickets changed hands, and that no other did.
 pub spec fn is_swapped(offer: Offer, before: Holders, after: Holders) -> Bool {
   after[offer.given] == offer.to and after[offer.wanted] == offer.from and every number in 0..100 {

@@ -3,7 +3,7 @@
 import ./forecast { Forecast, Saving, Wait }
 import ./notebook { Notebook }
 import ./rule { History, Number, Slot }
-import ./tickets { Holders, Offer, Seat, is_between_owners }
+import ./tickets { Holders, Offer, Seat, is_about, is_between_owners }
 
 // An offer that the whole room heard, after this many calls.
 pub data Heard { offer: Offer, calls_made: Int }
@@ -39,6 +39,10 @@ table wariness(seat: Seat) -> Percent {
 pub fn choose_offer(seat: Seat, notebook: Notebook, room: Room) -> Offer? {
   require notebook.candidates.size > 0, room.bystander.candidates.size > 0
   claim if result is some(offer) { is_open_to(seat, offer, room) }
+  claim if result is some(offer) {
+    every earlier in room.heard { not is_about(earlier.offer, offer.given, offer.wanted) }
+  }
+
   claim never panics
 
   prices = price_tickets(notebook, room)
