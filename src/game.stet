@@ -1,8 +1,10 @@
 // One hour in the office: the clerk, the tickets, and what each player knows.
 import ./clerk { Clerk }
 import ./deal { Deal }
-import ./notebook { Notebook }
-import ./rule { Number, Rule, Slot, Step }
+import ./notebook {
+  Notebook, calling, either_order, explaining, explaining_one_more, explains, having,
+}
+import ./rule { Number, Rule, Slot, Step, all_rules }
 import ./tickets { Offer, Seat, Tickets, can_offer, is_about, is_between_owners, is_swapped }
 import ./visitor { Heard, Room, Verdict }
 
@@ -53,6 +55,13 @@ pub type Game {
     @bystander.candidates.has(rule) == explains(rule, @clerk.shown)
   }
 
+  // The same goes for the rules' order and how often each is listed, which a forecast could notice.
+  claim @bystander.candidates == explaining(all_rules(), @clerk.shown)
+  claim every seat in 0..4 {
+    slot = @slots[seat]
+    @notebooks[seat].candidates == having(@bystander.candidates, slot, @clerk.secret().step(slot))
+  }
+
   // An offer that's waiting for its answer is for tickets that haven't been called.
   claim if @tickets.pending is some(offer) {
     not @clerk.shown.has(offer.given) and not @clerk.shown.has(offer.wanted)
@@ -69,10 +78,6 @@ pub type Game {
     }
   }
 
-spec fn explains(rule: Rule, shown: [Number]) -> Bool {
-  every call in 1..shown.size { rule.next(shown[..call]) == shown[call] }
-}
-
 // An offer to a visitor, and how it was answered.
 pub data Exchange { offer: Offer, verdict: Verdict }
 
@@ -83,6 +88,7 @@ pub fn Game.new(deal: Deal) -> Game {
   claim result.tickets.pending is none and result.heard.is_empty()
 
   bystander = Notebook()
+  proof filter_all(all_rules(), rule => explains(rule, [deal.yesterday]))
   Game {
     clerk: Clerk(deal.rule, deal.yesterday),
     tickets: Tickets(deal.holders),
@@ -109,7 +115,31 @@ pub fn Game.call(edit self) -> Number {
   before = copy @clerk.shown
   called = @clerk.call()
   @bystander.hear(before, called)
-  for edit notebook in @notebooks { notebook.hear(before, called) }
+  prove @bystander.candidates == calling((old @bystander).candidates, before, called)
+  for done, edit notebook in @notebooks {
+    invariant every seat in 0..4 {
+      listed = (old @notebooks)[seat].candidates
+      @notebooks[seat].candidates
+        == if seat < done { calling(listed, before, called) } else { listed }
+    }
+
+    notebook.hear(before, called)
+  }
+
+  prove every seat in 0..4 {
+    slot = @slots[seat]
+    @notebooks[seat].candidates == having(@bystander.candidates, slot, @clerk.secret().step(slot))
+  } by {
+    either_order(
+      (old @bystander).candidates,
+      @slots[seat],
+      @clerk.secret().step(@slots[seat]),
+      before,
+      called,
+    )
+  }
+
+  proof explaining_one_more(all_rules(), before, @clerk.shown, called)
   called
 }
 
@@ -222,4 +252,26 @@ fn Game.room(self) -> Room {
     slots: @slots,
     bystander: @bystander,
   }
+}
+
+// Says that two games differ only in the steps that the seat wasn't told.
+pub spec fn look_alike(a: Game, b: Game, seat: Seat) -> Bool {
+  slot = a.slots[Int(seat)]
+  a.clerk.shown == b.clerk.shown
+    and a.tickets == b.tickets
+    and a.heard == b.heard
+    and a.slots == b.slots
+    and a.clerk.secret().step(slot) == b.clerk.secret().step(slot)
+}
+
+// A visitor's offers and answers never depend on a step that it wasn't told.
+pub proof fn visitors_cannot_peek(a: Game, b: Game, seat: Seat, offer: Offer) {
+  require look_alike(a, b, seat)
+  claim a.wish_of(seat) == b.wish_of(seat)
+  claim if offer.to == seat { a.verdict_on(offer) == b.verdict_on(offer) }
+  claim a.turn_order() == b.turn_order()
+
+  prove identical(a.bystander, b.bystander)
+  prove identical(a.notebooks[Int(seat)], b.notebooks[Int(seat)])
+  prove identical(a.room(), b.room())
 }

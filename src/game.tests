@@ -74,6 +74,41 @@ test "a visitor never asks about the same two tickets twice in a game" {
   expect pairs.size > 3
 }
 
+// Makes each choice again from outside the game, with nothing but one step and what was said aloud.
+test "every offer and answer in a game follows from the visitor's own step" {
+  deal = Deal(each(1..=4))
+  var game = Game(deal), heard = List<Heard>(), bystander = Notebook()
+  while not game.clerk.is_closed() {
+    shown = copy game.clerk.shown
+    calls_made = shown.size - 1
+    notebooks = deal.slots.map(slot => bystander.knowing(slot, deal.rule.step(slot)))
+    for seat in game.turn_order() + [Seat.you] {
+      room = Room { shown, holders: game.tickets.holders, heard, slots: deal.slots, bystander }
+
+      // You make the offer that a visitor in your place would.
+      wish = visitor.choose_offer(seat, notebooks[Int(seat)], room)
+      offer = wish else {
+        if seat != :you { expect game.visitor_turn(seat) == :passed }
+        continue
+      }
+
+      exchange = Exchange { offer, verdict: visitor.judge(offer, notebooks[Int(offer.to)], room) }
+      if seat == :you {
+        expect game.offer(offer.given, offer.wanted) == exchange
+      } else if offer.to == :you {
+        expect game.visitor_turn(seat) == :asked_you(offer)
+        game.answer(exchange.verdict is :accepts)
+      } else {
+        expect game.visitor_turn(seat) == :asked_visitor(exchange)
+      }
+
+      heard.push(Heard { offer, calls_made })
+    }
+
+    bystander.hear(shown, game.call())
+  }
+}
+
 test "a visitor's opening offer doesn't depend on the steps that it wasn't told" (
   other: Rule,
   seat: Seat,

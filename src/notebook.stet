@@ -1,6 +1,6 @@
 // The rules that someone still thinks possible. Only facts cross a rule out: the step that they
 // were told, and the clerk's calls. Offers never do, since an offer can be a bluff.
-import ./rule { Number, Rule, Slot, Step, all_rules, calls_per_day }
+import ./rule { History, Number, Rule, Slot, Step, all_rules, calls_per_day }
 
 pub type Notebook { pub readonly candidates: List<Rule> }
 
@@ -26,7 +26,9 @@ pub fn Notebook.hear(edit self, shown: [Number], called: Number) {
     @candidates.has(rule) == ((old @candidates).has(rule) and rule.next(shown) == called)
   }
 
-  @candidates.retain(rule => rule.next(shown) == called)
+  claim @candidates == calling(old @candidates, shown, called)
+
+  @candidates = @candidates.filter(rule => rule.next(shown) == called)
 }
 
 pub fn Notebook.possible_steps(self, slot: Slot) -> List<Step> {
@@ -37,4 +39,47 @@ pub fn Notebook.possible_steps(self, slot: Slot) -> List<Step> {
   var steps = List<Step>()
   for rule in @candidates { steps.push_unique(rule.step(slot)) }
   steps
+}
+
+pub spec fn explains(rule: Rule, shown: History) -> Bool {
+  every call in 1..shown.size { rule.next(shown[..call]) == shown[call] }
+}
+
+// The rules that would have made all of these calls.
+pub spec fn explaining(rules: [Rule], shown: History) -> [Rule] {
+  rules.filter(rule => explains(rule, shown))
+}
+
+// The rules that would make this call next.
+pub spec fn calling(rules: [Rule], shown: [Number], called: Number) -> [Rule] {
+  rules.filter(rule => 1 <= shown.size <= calls_per_day and rule.next(shown) == called)
+}
+
+// The rules that have this step.
+pub spec fn having(rules: [Rule], slot: Slot, step: Step) -> [Rule] {
+  rules.filter(rule => rule.step(slot) == step)
+}
+
+// It doesn't matter whether a step is learned before a call or after it.
+pub proof fn either_order(rules: [Rule], slot: Slot, step: Step, shown: History, called: Number) {
+  claim calling(having(rules, slot, step), shown, called)
+    == having(calling(rules, shown, called), slot, step)
+
+  if rules.size > 0 {
+    either_order(rules[..rules.size - 1], slot, step, shown, called)
+  }
+}
+
+// Crossing rules out a call at a time leaves the same list as checking all the calls at once.
+pub proof fn explaining_one_more(rules: [Rule], before: History, after: History, called: Number) {
+  require after == before + [called]
+  claim explaining(rules, after) == calling(explaining(rules, before), before, called)
+
+  prove every rule: Rule {
+    explains(rule, after) == (explains(rule, before) and rule.next(before) == called)
+  }
+
+  if rules.size > 0 {
+    explaining_one_more(rules[..rules.size - 1], before, after, called)
+  }
 }
