@@ -38,8 +38,10 @@ For a quick win, try `echo 'swap 91 93' | tmp/main --seed 1`.
   true rule is always among them.
 - Each ticket has one holder. None appears or vanishes, and a called ticket stays where it is.
 - Tickets move only in a swap that one owner offered and the other accepted, and then just those two
-  move. A visitor's offer to you goes through only after a yes. Reading your typed line as a yes or
-  as an offer is only tested.
+  move.
+- An offer of yours is the swap that you just typed, and is made once. A visitor's offer to you goes
+  through only if you say yes to the question about that very offer. Reading a line as a yes or as
+  two numbers, and the question's wording, are only tested.
 - A visitor offers only its own ticket for someone else's, and never one that has been called. Neither
   making an offer nor judging one can crash the game.
 - A visitor can't peek. In two games that differ only in the steps that it wasn't told, it makes the

@@ -61,3 +61,15 @@ test parse {
 }
 
 expect parse([0xff]) is none
+
+test "a swap keeps its two numbers, and their order" (given: Number, wanted: Number) {
+  for line in ["{given} {wanted}", "swap {given} for {wanted}", "S {given.zero_pad(2)} {wanted}"] {
+    expect parse(line) == :swap(given, wanted)
+  }
+}
+
+test "only y and yes are a yes" {
+  word = each("y", "yes", "ye", "yess", "n", "no", "w", "s", "sit", "ok", "1", "?", "")
+  more = each("", " ", " no", " y", " 12 34")
+  expect (parse("{word}{more}") == :yes) == ("{word}{more}".trim() is "y" | "yes")
+}

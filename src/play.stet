@@ -15,6 +15,10 @@ pub type Left {}
 unique type Player { input: io.Reader, is_sitting: Bool = false }
 
 pub fn play(seed: Int) {
+  // Nothing else speaks for you, so the claims on these two cover every swap of yours.
+  claim never uses Game.offer except [Player.make_offers]
+  claim never uses Game.answer except [visitors_make_offers]
+
   deal = Deal(seed)
   var game = Game(deal), player = Player { input: io.stdin() }
   Console.print(screen.welcome(game, seed))
@@ -39,6 +43,13 @@ fn visitors_make_offers(edit game: Game, edit player: Player) {
     if accepts { last Player.accepts returned true }
   }
 
+  // The offer that's settled is the one that you were just asked about, and it gets your answer.
+  claim before Game.answer(now, accepts) {
+    last Player.accepts(_, offer, _) returned said
+      and said == accepts
+      and now.tickets.pending == offer
+  }
+
   for seat in game.turn_order() {
     match game.visitor_turn(seat) {
       :passed => {}
@@ -53,7 +64,8 @@ fn visitors_make_offers(edit game: Game, edit player: Player) {
 }
 
 fn Player.accepts(edit self, offer: Offer, game: Game) -> Bool {
-  claim if succeeds and result { last Player.ask returned :yes }
+  claim if succeeds { result == last Player.ask returned :yes }
+  claim before Player.ask(_, prompt, _) { prompt == talk.question(offer) }
 
   loop {
     match @ask(talk.question(offer), game) {
@@ -65,6 +77,18 @@ fn Player.accepts(edit self, offer: Offer, game: Game) -> Bool {
 }
 
 fn Player.make_offers(edit self, edit game: Game) {
+  // Each offer is the swap that you've just typed, and no line makes two.
+  claim before Game.offer(_, given, wanted) {
+    last Player.ask returned :swap(yours, theirs) and given == yours and wanted == theirs
+  }
+
+  claim before Game.offer {
+    after Game.offer returned _ { Player.ask called }
+  }
+
+  // No swap that you type is dropped.
+  claim after Player.ask returned :swap(yours, theirs) { Game.offer(_, yours, theirs) called }
+
   if @is_sitting { return }
 
   loop {
@@ -86,6 +110,14 @@ fn Player.make_offers(edit self, edit game: Game) {
 
 // Prompts until you type a move. The commands that only look or leave are dealt with here.
 fn Player.ask(edit self, prompt: Str, game: Game) -> Command {
+  // A move is what the latest line says, and that line was read with the prompt on show.
+  claim if succeeds and result is not :sit { last command.parse returned typed and typed == result }
+  claim before command.parse(line) {
+    last io.Reader.read_line returned some(read) and line == read
+  }
+
+  claim before io.Reader.read_line { last Console.print(text) returned _ and text == prompt }
+
   loop {
     Console.print(prompt)
     if @is_sitting { return :sit }
