@@ -48,8 +48,9 @@ For a quick win, try `echo 'swap 91 93' | tmp/main --seed 1`.
   same offer, and gives the same answer to any offer, at every point in the day.
 - Every offer is remembered, and a visitor never asks about a pair of tickets that has come up before.
 - A visitor never accepts a swap that its own forecast says is a loss. The forecast is only tested.
-- A ticket waits five minutes for each call up to its own, or 90 if it's never called. Adding up and
-  printing the totals is only tested.
+- A ticket waits five minutes for each call up to its own, or 90 if it's never called. A player's total
+  counts each ticket that they hold once, and the winners are just those with the lowest total.
+  Printing the totals and the winners is only tested.
 
 ## What's only tested
 - Each step does the arithmetic that its description says.

@@ -2,7 +2,8 @@
 import unicode
 import ./game { Game }
 import ./rule { Number, Rule, Slot, calls_per_day }
-import ./tickets { Holders, Seat, Tickets }
+import ./score
+import ./tickets { Holders, Seat }
 import ./waiting { hopeless_minutes, minutes_per_call }
 
 pub table name(seat: Seat) -> Str {
@@ -129,10 +130,10 @@ fn change(before: Number, after: Number) -> Text {
 
 fn scores(game: Game, dealt: Holders) -> Text {
   day = game.clerk.shown
-  totals = Seat.all.map(seat => waiting.total(game.tickets.hand(seat), day))
+  totals = Seat.all.map(seat => score.total(seat, game.tickets.holders, day))
   var rows: List<List<Text>> = [["", "total wait", "saved by swaps", "tickets (minutes)"]]
   for seat in Seat.all.sorted_by(seat => totals[Int(seat)]) {
-    saved = waiting.total(Tickets(dealt).hand(seat), day) - totals[Int(seat)]
+    saved = score.total(seat, dealt, day) - totals[Int(seat)]
     hand = game.tickets.hand(seat).sorted_by(ticket => waiting.minutes(ticket, day))
     rows.push([
       name(seat),
@@ -145,7 +146,7 @@ fn scores(game: Game, dealt: Holders) -> Text {
     ])
   }
 
-  winners = Seat.all.filter(seat => totals[Int(seat)] == totals.min())
+  winners = score.winners(game.tickets.holders, day)
   "{indented(unicode.format_table(rows, [:left, :right, :right]))}\n\n{outcome(winners)}"
 }
 

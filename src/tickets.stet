@@ -68,6 +68,7 @@ pub fn Tickets.new(holders: Holders) -> Tickets {
 // Returns the seat's tickets, lowest first, including any that have been called.
 pub fn Tickets.hand(self, seat: Seat) -> List<Number> {
   claim every number: Number { result.has(number) == (@holders[number] == seat) }
+  claim result == range_list(0, 100).filter(number => @holders[number] == seat)
 
   var hand = List<Number>()
   for number in 0..100 {
