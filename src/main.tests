@@ -1,6 +1,10 @@
 // These tests play the real program on a simulated machine. In game 1 you hold 04 71 75 82 91, and
 // after the third call Boris offers you his hopeless 41 for your 82.
+import random
 import server/scenarios { CommandResult, becomes_true, run_command, start_command }
+import ./deal { Deal }
+import ./referee
+import ./tickets { Seat, Tickets }
 
 fn with_tool(scene: fn()) { scenarios.run(main, autostart: false, scene) }
 
@@ -65,6 +69,41 @@ test "pestering spoils a swap that would have been taken" with scenarios {
     `You offer Ada 82 for 61. Ada: "No, thank you."`,
     `You offer Ada 91 for 93. Ada: "Why so keen? No."`,
   ])
+}
+
+// Types ahead, so that any kind of line may meet either prompt. Half are swaps of dealt tickets.
+fn random_input(deal: Deal, seed: Int) -> Text {
+  var rng = random.new(seed), input = ""
+  tickets = Tickets(deal.holders)
+  everyones = Seat.all.flat_map(seat => tickets.hand(seat))
+  for _ in 0..rng.between(60, 200) {
+    given = rng.choice(if rng.chance(0.7) { tickets.hand(:you) } else { copy everyones })
+      else panic("there are tickets")
+    wanted = rng.choice(everyones) else panic("there are tickets")
+    other = rng.choice([
+      "yes", "yes", "yes", "no", "wait", "wait", "notes", "board", "help", "dance",
+    ]) else panic("there are words")
+    input.add(if rng.chance(0.5) { "swap {given} {wanted}\n" } else { "{other}\n" })
+  }
+
+  input
+}
+
+fn play_for_referee(seed: Int, input: Str) {
+  with_tool(() => {
+    result = run_command("--seed={seed}", input: input)
+    expect result.exit_code == 0 and result.stderr == ""
+    referee.check_game(Deal(seed), input, result.stdout)
+  })
+}
+
+test "a referee agrees with every swap, call, total and winner" (seed: Int) with scenarios {
+  play_for_referee(seed, random_input(Deal(seed), seed))
+}
+
+// Ties are commonest when you don't deal.
+test "a referee agrees with a day that you sit out" with scenarios {
+  play_for_referee(each(1..=20), "")
 }
 
 test "the prompt is shown before the program waits for your line" with scenarios {
