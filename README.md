@@ -46,6 +46,8 @@ For a quick win, try `echo 'swap 91 93' | tmp/main --seed 1`.
   making an offer nor judging one can crash the game.
 - A visitor can't peek. In two games that differ only in the steps that it wasn't told, it makes the
   same offer, and gives the same answer to any offer, at every point in the day.
+- Nor can you. In two games that differ only in the steps that you weren't told, the welcome, the
+  board, the notes and the announcement of a call are the same.
 - Every offer is remembered, and a visitor never asks about a pair of tickets that has come up before.
 - A visitor never accepts a swap that its own forecast says is a loss. The forecast is only tested.
 - A ticket waits five minutes for each call up to its own, or 90 if it's never called. A player's total
@@ -56,4 +58,4 @@ For a quick win, try `echo 'swap 91 93' | tmp/main --seed 1`.
 - Each step does the arithmetic that its description says.
 - The deal gives everyone the same total.
 - Visitors choose sensible offers, and grow suspicious of eager ones.
-- What's printed, including that the welcome and the board give away no step but yours.
+- What's printed.

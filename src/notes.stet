@@ -1,7 +1,7 @@
 // Your own notebook, which is kept just as the visitors keep theirs.
 import unicode
 import ./forecast { Forecast }
-import ./game { Game }
+import ./game { Game, look_alike }
 import ./notebook { Notebook }
 import ./rule { Number, Scale, Slot }
 import ./screen { digits, indented, name }
@@ -20,8 +20,17 @@ pub fn page(game: Game) -> Text {
     {Slot.all.map(slot => "  {slot.name.pad_end(4)}  {possibilities(notebook, slot)}").join("\n")}
     The next call: {likely_calls(notebook, game.clerk.shown)}
     Each ticket's average wait in minutes, as you see it / as a bystander would:
-    {indented(expected_waits(game))}
+    {indented(expected_waits(notebook, game))}
     """
+}
+
+// Your notes never depend on a step that you weren't told.
+pub proof fn notes_keep_secrets(a: Game, b: Game) {
+  require look_alike(a, b, :you), not a.clerk.is_closed()
+  claim page(a) == page(b)
+
+  prove identical(a.bystander, b.bystander)
+  prove identical(a.your_notebook(), b.your_notebook())
 }
 
 fn possibilities(notebook: Notebook, slot: Slot) -> Text {
@@ -59,8 +68,8 @@ fn likely_calls(notebook: Notebook, shown: [Number]) -> Text {
   likely.join(", ") + if ranked.size > likely.size { ", or another" } else { "" }
 }
 
-fn expected_waits(game: Game) -> Text {
-  yours = Forecast(game.your_notebook(), game.clerk.shown)
+fn expected_waits(notebook: Notebook, game: Game) -> Text {
+  yours = Forecast(notebook, game.clerk.shown)
   common = Forecast(game.bystander, game.clerk.shown)
   var rows = List<List<Text>>()
   for seat in Seat.all {

@@ -1,6 +1,6 @@
 // The words that describe the room. They show only what you're allowed to know.
 import unicode
-import ./game { Game }
+import ./game { Game, look_alike }
 import ./rule { Number, Rule, Slot, calls_per_day }
 import ./score
 import ./tickets { Holders, Seat }
@@ -89,6 +89,14 @@ pub fn board(game: Game) -> Text {
       Board: {shown.map(number => digits(number)).join(" > ")}  ({left} left)
       Your step: {game.your_step.describe()}
     """
+}
+
+// None of those depends on a step that you weren't told.
+pub proof fn screens_keep_secrets(a: Game, b: Game, seed: Int) {
+  require look_alike(a, b, :you)
+  claim welcome(a, seed) == welcome(b, seed)
+  claim call(a) == call(b)
+  claim board(a) == board(b)
 }
 
 // Reveals the rule, how it made each call, and everyone's total.
