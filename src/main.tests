@@ -93,7 +93,7 @@ fn play_for_referee(seed: Int, input: Str) {
   with_tool(() => {
     result = run_command("--seed={seed}", input: input)
     expect result.exit_code == 0 and result.stderr == ""
-    referee.check_game(Deal(seed), input, result.stdout)
+    referee.check_game(seed, input, result.stdout)
   })
 }
 
@@ -104,6 +104,10 @@ test "a referee agrees with every swap, call, total and winner" (seed: Int) with
 // Ties are commonest when you don't deal.
 test "a referee agrees with a day that you sit out" with scenarios {
   play_for_referee(each(1..=20), "")
+}
+
+test "quitting at any point gives nothing away" with scenarios {
+  play_for_referee(1, "{"no\nwait\n".repeat(each(0..12))}quit\n")
 }
 
 test "the prompt is shown before the program waits for your line" with scenarios {

@@ -1,7 +1,13 @@
 // A referee for whole games at the terminal. It's given the deal and what you typed, and follows
-// the game by reading what was printed.
+// the game by reading what was printed. Until the last call it accounts for every line, so an extra
+// word that gave a step away would fail.
+import ./command
 import ./deal { Deal }
+import ./game { Game }
+import ./notebook { Notebook }
+import ./notes
 import ./rule { Number }
+import ./screen
 import ./tickets { Holders, Offer, Seat }
 
 const names: List<Text> = ["You", "Ada", "Boris", "Cleo"]
@@ -10,53 +16,114 @@ type Referee {
   deal: Deal,
   unread: List<Text>,   // What's left of the output, last line first.
   untyped: List<Text>,  // What's left of your input, last line first.
-  typed: Text = "",
   is_sitting: Bool = false,
+  has_left: Bool = false,
   asked: Offer? = none,
   holders: Holders,
   calls: List<Number> = [],
+  your_notebook: Notebook,
 }
 
-pub fn check_game(deal: Deal, input: Str, output: Str) {
+pub fn check_game(seed: Int, input: Str, output: Str) {
+  deal = Deal(seed)
   var referee = Referee {
     deal,
     unread: stack(output),
     untyped: stack(input),
     holders: deal.holders,
+    your_notebook: Notebook().knowing(deal.slots[0], deal.rule.step(deal.slots[0])),
   }
 
-  while referee.calls.size < 12 { referee.follow_line() }
-  referee.check_closing()
+  referee.expect_text(screen.welcome(referee.stand_in(), seed))
+  while referee.calls.size < 12 and not referee.has_left { referee.follow_line() }
+  if referee.has_left { expect referee.unread.is_empty() } else { referee.check_closing() }
 }
 
 fn stack(text: Str) -> List<Text> { text.lines().map(line => "{line}").reversed() }
 
 fn Referee.next_line(edit self) -> Text { @unread.pop() else panic("the output ended early") }
 
+fn Referee.expect_text(edit self, text: Str) {
+  for line in text.lines() { expect @next_line() == line }
+}
+
+// A game that's the same as far as you know, but has the first rule in your notebook as its secret.
+// It has to show you just what the real one does.
+fn Referee.stand_in(self) -> Game {
+  var game = Game(Deal { ..@deal, rule: @your_notebook.candidates[0], holders: @holders })
+  for called in @calls { expect game.call() == called }
+  game
+}
+
 fn Referee.follow_line(edit self) {
   line = @next_line()
   match line.words().list() {
+    [] => expect line == ""
+    ["knows", ..] => {
+      @unread.push(line)
+      @expect_text(screen.board(@stand_in()).trim_prefix("\n"))
+    }
     [_, "Now", "serving", called, ..] => @hear_call(line, number(called))
-    ["Your", "move:", ..] => @take_input()
-    [from, "offers", "you", given, "for", "your", wanted, ..] => {
-      @asked = @offer(seat_named(from), number(given), number(wanted), :you)
+    ["Your", "move:", ..] => {
+      expect line == "Your move: swap YOURS THEIRS, Enter to wait, notes or help."
+      expect @asked is none
       @take_input()
     }
-    ["You", "hand" | "keep", ..] => @hear_your_answer(line)
-    [from, "offer" | "offers", to, given, "for", wanted, ..] => {
-      offer = @offer(seat_named(from), number(given), number(wanted), seat_named(to))
-      if offer.from is :you { expect @typed == "swap {offer.given} {offer.wanted}" }
-      if line.ends_with("{to}: \"Deal!\"") { @swap(offer) }
-      @typed = ""
+    [from, "offers", "you", given, "for", "your", wanted, ..] => {
+      offer = @offer(seat_named(from), number(given), number(wanted), :you)
+      terms = "{offer.given.zero_pad(2)} for your {offer.wanted.zero_pad(2)}"
+      expect line == "{from} offers you {terms}. Yes, no or notes?"
+      expect @asked is none or @asked == offer
+      @asked = offer
+      @take_input()
     }
-    else => {}
+    [from, "offers", to, given, "for", wanted, ..] =>
+      @hear_exchange(line, @offer(seat_named(from), number(given), number(wanted), seat_named(to)))
+    else => panic("nothing accounts for this line: {line}")
   }
 }
 
-// Each prompt takes one line, until you sit down.
+// Each prompt takes one line, until you sit down. This checks the reply to it.
 fn Referee.take_input(edit self) {
-  @typed = if @is_sitting { "sit" } else { @untyped.pop() else "sit" }
-  @is_sitting = @typed == "sit"
+  typed = if @is_sitting { "sit" } else { @untyped.pop() else "sit" }
+  @is_sitting = typed == "sit"
+  @has_left = typed == "quit"
+  match (typed.words().list(), @asked is not none) {
+    (["board"], _) => @expect_text(screen.board(@stand_in()))
+    (["notes"], _) => @expect_text(notes.page(@stand_in()))
+    (["help"], _) => @expect_text(command.help)
+    (["quit"], _) => @expect_text("You walk out of the office.")
+    (["dance"], _) => @expect_text("I didn't follow that. Tickets run from 00 to 99. Try help.")
+    (["yes" | "no" | "sit"], true) => @hear_your_answer(typed == "yes")
+    (_, true) => @expect_text("Please answer the offer first.")
+    (["swap", given, wanted], false) => @hear_your_offer(number(given), number(wanted))
+    (["wait" | "sit"], false) => {}
+    else => @expect_text("There's no offer to answer.")
+  }
+}
+
+fn Referee.hear_your_offer(edit self, given: Number, wanted: Number) {
+  to = @holders[wanted] else panic("these tests ask only for tickets that were dealt")
+  if @holders[given] != :you {
+    @expect_text("You don't hold {given.zero_pad(2)}. Name your own ticket first.")
+  } else if to == :you {
+    @expect_text("You already hold {wanted.zero_pad(2)}.")
+  } else if [given, wanted].first_where(ticket => @calls.has(ticket)) is some(called) {
+    @expect_text("{called.zero_pad(2)} has already been called.")
+  } else {
+    line = @next_line()
+    @hear_exchange(line, @offer(:you, given, wanted, to))
+  }
+}
+
+fn Referee.hear_exchange(edit self, line: Str, offer: Offer) {
+  (from, to) = (names[Int(offer.from)], names[Int(offer.to)])
+  verb = if offer.from is :you { "offer" } else { "offers" }
+  terms = "{offer.given.zero_pad(2)} for {offer.wanted.zero_pad(2)}"
+  reply = line.trim_prefix("{from} {verb} {to} {terms}. {to}: ")
+  expect offer.to != :you and reply != line
+  expect reply is `"Deal!"` | `"No, thank you."` | `"Why so keen? No."`
+  if reply == `"Deal!"` { @swap(offer) }
 }
 
 fn Referee.offer(self, from: Seat, given: Number, wanted: Number, to: Seat) -> Offer {
@@ -67,13 +134,13 @@ fn Referee.offer(self, from: Seat, given: Number, wanted: Number, to: Seat) -> O
 
 fn Referee.swap(edit self, offer: Offer) { @holders.swap(offer.given, offer.wanted) }
 
-fn Referee.hear_your_answer(edit self, line: Str) {
+fn Referee.hear_your_answer(edit self, accepts: Bool) {
+  line = @next_line()
   offer = @asked.take() else panic("you weren't asked")
-  if @typed == "yes" {
+  if accepts {
     expect line == "You hand over {offer.wanted.zero_pad(2)} and take {offer.given.zero_pad(2)}."
     @swap(offer)
   } else {
-    expect @typed is "no" | "sit"
     expect line == "You keep {offer.wanted.zero_pad(2)}."
   }
 }
@@ -81,6 +148,7 @@ fn Referee.hear_your_answer(edit self, line: Str) {
 fn Referee.hear_call(edit self, line: Str, called: Number) {
   expect @asked is none and not @calls.has(called)
   expect called == @deal.rule.next([@deal.yesterday] + @calls)
+  @your_notebook.hear([@deal.yesterday] + @calls, called)
   @calls.push(called)
 
   time = if @calls.size == 12 { "5:00" } else { "4:{(5 * @calls.size).zero_pad(2)}" }
