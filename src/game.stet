@@ -30,6 +30,14 @@ pub type Game {
   // The step that you're told is true.
   claim @your_step == @clerk.secret().step(@slots[Int(Seat.you)])
 
+  // Nobody is told another step, and no ticket appears or vanishes.
+  claim every method { @slots == old @slots }
+  claim every method {
+    every number in 0..100 {
+      (@tickets.holders[number] is none) == ((old @tickets).holders[number] is none)
+    }
+  }
+
   // A ticket that has been called stays with its holder.
   claim every method {
     every number in (old @clerk).shown {
@@ -85,6 +93,7 @@ pub type Turn = passed | asked_you(Offer) | asked_visitor(Exchange)
 
 pub fn Game.new(deal: Deal) -> Game {
   claim result.clerk.secret() == deal.rule and result.tickets.holders == deal.holders
+  claim result.clerk.shown == [deal.yesterday] and result.slots == deal.slots
   claim result.tickets.pending is none and result.heard.is_empty()
 
   bystander = Notebook()

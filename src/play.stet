@@ -19,6 +19,17 @@ pub fn play(seed: Int) {
   claim never uses Game.offer except [Player.make_offers]
   claim never uses Game.answer except [visitors_make_offers]
 
+  // The day ends with the rule that it began with, and that's the rule that is revealed.
+  claim before screen.closing(ended, rule, dealt) {
+    ended.clerk.is_closed()
+      and last Deal.new returned first
+      and rule == first.rule
+      and ended.clerk.secret() == rule
+      and dealt == first.holders
+  }
+
+  claim Deal.new.calls.size <= 1 and Game.new.calls.size <= 1
+
   deal = Deal(seed)
   var game = Game(deal), player = Player { input: io.stdin() }
   Console.print(screen.welcome(game, seed))
