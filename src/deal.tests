@@ -13,6 +13,13 @@ test "everyone starts with five tickets, two to be called, and the same total" (
   }
 }
 
+test "every step is used in the day, and two of them not in its first half" (seed: Int) {
+  deal = Deal(seed)
+  day = deal.rule.finish_day([deal.yesterday])
+  expect slots_used(deal.rule, day).size == 4
+  expect slots_used(deal.rule, day.first_items(7)).size <= 2
+}
+
 test "each player is told a different step" (seed: Int) {
   expect Set.of(Deal(seed).slots).size == 4
 }

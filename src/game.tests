@@ -1,4 +1,5 @@
 import random
+import ./forecast { Forecast }
 
 // Plays a whole game in which you make and answer offers at random, and follows the tickets with a
 // plain map that changes only when both owners were heard to agree.
@@ -92,6 +93,11 @@ test "every offer and answer in a game follows from the visitor's own step" {
         continue
       }
 
+      // It's a gain by the asker's notebook, and a bystander sees no loss for the other side.
+      (own, common) = (Forecast(notebooks[Int(seat)], shown), Forecast(bystander, shown))
+      expect own.wait_seconds(offer.wanted) < own.wait_seconds(offer.given)
+      expect common.wait_seconds(offer.given) <= common.wait_seconds(offer.wanted)
+
       exchange = Exchange { offer, verdict: visitor.judge(offer, notebooks[Int(offer.to)], room) }
       if seat == :you {
         expect game.offer(offer.given, offer.wanted) == exchange
@@ -123,4 +129,13 @@ test "a visitor's opening offer doesn't depend on the steps that it wasn't told"
   }
 
   expect Game(Deal { ..deal, rule }).wish_of(seat) == Game(deal).wish_of(seat)
+}
+
+test "each visitor has one turn before each call, and they take turns at going first" {
+  var game = Game(Deal(1))
+  for call in 0..12 {
+    expect game.turn_order().sorted_by(seat => Int(seat)) == [:ada, :boris, :cleo]
+    expect game.turn_order()[0] == Seat.all[1 + call % 3]
+    _ = game.call()
+  }
 }

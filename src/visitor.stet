@@ -122,6 +122,10 @@ pub fn judge(offer: Offer, notebook: Notebook, room: Room) -> Verdict {
 
   // A visitor never takes a swap that it expects to lose by.
   claim if result is :accepts { saving_for_receiver(offer, notebook, room.shown) > 0 }
+  claim if result is :accepts {
+    forecast = Forecast(notebook, room.shown)
+    forecast.wait_seconds(offer.given) < forecast.wait_seconds(offer.wanted)
+  }
 
   expected = saving_for_receiver(offer, notebook, room.shown)
 
