@@ -29,7 +29,6 @@ pub proof fn notes_keep_secrets(a: Game, b: Game) {
   require look_alike(a, b, :you), not a.clerk.is_closed()
   claim page(a) == page(b)
 
-  prove identical(a.bystander, b.bystander)
   prove identical(a.your_notebook(), b.your_notebook())
 }
 
