@@ -13,10 +13,12 @@
 5. Each ticket has one holder. No ticket appears or vanishes, and a called ticket stays where it is.
 6. A computer visitor knows only its own step and what everyone can see.
 7. The totals at the end are the true waits of the tickets that each player holds.
+8. Until closing time, you're shown only your own step and what everyone can see.
 
 ## Other rules that a player would notice
 - A rule always has the same four kinds of step, in the same order. Everyone knows who was told which.
 - Every step changes a number at least once in the day, and two of them don't until its second half.
+- The welcome shows the game's number, so anyone who plays that number again can learn its rule.
 - Yesterday's number starts the rule off. It's on no ticket, and is never called.
 - Everyone is dealt one early call, the call that's as far from the end, and three hopeless numbers.
   So all totals start at 335 minutes. Equal totals share the win.

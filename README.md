@@ -31,31 +31,48 @@ For a quick win, try `echo 'swap 91 93' | tmp/main --seed 1`.
 - Eight of the twelve calls are on somebody's ticket. No notebook takes that into account, but you can.
 
 ## What's proved
+**The clerk**
 - The rule never changes during a game, every call follows it, and no number is called twice. The
-  clerk always finds a number to call.
+  clerk always finds a number to call. The rule that's revealed is the one that the game began with.
+  The steps' arithmetic and their wording are only tested.
+
+**What each player knows**
 - The step that you're told is true.
 - Each player's candidates are exactly the rules that fit their own step and the calls so far. So the
   true rule is always among them.
+- A visitor can't peek. Take two games with the same calls, tickets and offers so far, which differ in
+  steps that it wasn't told. It makes the same offer in both, and gives the same answer to any offer.
+- In two such games that differ in steps that you weren't told, you get the same welcome, board, notes
+  and announcement of the latest call. That no other line gives a step away is only tested. What the
+  visitors offer and answer does hint at their steps, as it's meant to.
+
+**Tickets and swaps**
 - Each ticket has one holder. None appears or vanishes, and a called ticket stays where it is.
 - Tickets move only in a swap that one owner offered and the other accepted, and then just those two
   move.
 - An offer of yours is the swap that you just typed, and is made once. A visitor's offer to you goes
   through only if you say yes to the question about that very offer. Reading a line as a yes or as
   two numbers, and the question's wording, are only tested.
-- A visitor offers only its own ticket for someone else's, and never one that has been called. Neither
-  making an offer nor judging one can crash the game.
-- A visitor can't peek. In two games that differ only in the steps that it wasn't told, it makes the
-  same offer, and gives the same answer to any offer, at every point in the day.
-- Nor can you. In two games that differ only in the steps that you weren't told, the welcome, the
-  board, the notes and the announcement of a call are the same.
+- A visitor offers only its own ticket for someone else's, and never one that has been called.
 - Every offer is remembered, and a visitor never asks about a pair of tickets that has come up before.
-- A visitor never accepts a swap that its own forecast says is a loss. The forecast is only tested.
+- A visitor never accepts a swap that its own forecast says is a loss. The forecast is only tested,
+  and so is that visitors make and accept any offers at all.
+- Choosing, making or judging an offer can't crash the game, provided that the last one was answered.
+
+**The score**
 - A ticket waits five minutes for each call up to its own, or 90 if it's never called. A player's total
   counts each ticket that they hold once, and the winners are just those with the lowest total.
   Printing the totals and the winners is only tested.
 
 ## What's only tested
 - Each step does the arithmetic that its description says.
-- The deal gives everyone the same total.
+- The deal gives everyone the same total and a different step, and every step is used in the day.
 - Visitors choose sensible offers, and grow suspicious of eager ones.
-- What's printed.
+- What's printed. A referee (src/referee.tests) follows whole games with random deals and input, and
+  keeps its own count of who holds what. It accounts for every line up to the last call, and then
+  checks the revealed rule, each player's total and the winner. The layout of the board, the figures in
+  the notes and the closing table of workings are checked in game 1 alone.
+
+## What's checked as the game runs
+That each offer is answered before the next offer or call, and the indexes and arithmetic in dealing
+and printing. A slip there would stop the game with an error.
