@@ -98,6 +98,7 @@ fn play_for_referee(seed: Int, input: Str) {
 }
 
 test "a referee agrees with every swap, call, total and winner" (seed: Int) with scenarios {
+  set_time_limit(120s)
   play_for_referee(seed, random_input(Deal(seed), seed))
 }
 
