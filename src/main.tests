@@ -111,6 +111,15 @@ test "quitting at any point gives nothing away" with scenarios {
   play_for_referee(1, "{"no\nwait\n".repeat(each(0..12))}quit\n")
 }
 
+// Whoever has the number can play the game out elsewhere, and read its rule.
+test "the game's number is kept back until closing time" with scenarios {
+  with_tool(() => {
+    (day, closing) = run_command("--seed 878996").stdout.cut_text("The shutter comes down.")
+    expect not day.contains("878996")
+    expect closing is some(text) and text.contains("878996")
+  })
+}
+
 test "the prompt is shown before the program waits for your line" with scenarios {
   with_tool(() => {
     process = start_command("--seed 1")
