@@ -34,7 +34,7 @@ pub fn check_game(seed: Int, input: Str, output: Str) {
     your_notebook: Notebook().knowing(deal.slots[0], deal.rule.step(deal.slots[0])),
   }
 
-  referee.expect_text(screen.welcome(referee.stand_in(), seed))
+  referee.expect_text(screen.welcome(referee.stand_in(), seed +% 1))
   while referee.calls.size < 12 and not referee.has_left { referee.follow_line() }
   if referee.has_left { expect referee.unread.is_empty() } else { referee.check_closing() }
 }

@@ -92,9 +92,9 @@ pub fn board(game: Game) -> Text {
 }
 
 // None of those depends on a step that you weren't told.
-pub proof fn screens_keep_secrets(a: Game, b: Game, seed: Int) {
+pub proof fn screens_keep_secrets(a: Game, b: Game, a_seed: Int, b_seed: Int) {
   require look_alike(a, b, :you)
-  claim welcome(a, seed) == welcome(b, seed)
+  claim welcome(a, a_seed) == welcome(b, b_seed)
   claim call(a) == call(b)
   claim board(a) == board(b)
 }
