@@ -18,7 +18,7 @@
 ## Other rules that a player would notice
 - A rule always has the same four kinds of step, in the same order. Everyone knows who was told which.
 - Every step changes a number at least once in the day, and two of them don't until its second half.
-- The welcome shows the game's number, so anyone who plays that number again can learn its rule.
+- The game's number gives the rule away, so it's shown only at closing time, and not if you quit.
 - Yesterday's number starts the rule off. It's on no ticket, and is never called.
 - Everyone is dealt one early call, the call that's as far from the end, and three hopeless numbers.
   So all totals start at 335 minutes. Equal totals share the win.

@@ -11,7 +11,7 @@ revealed with everyone's total wait, and the lowest total wins.
 ## Playing
     stet build
     tmp/main             # a random game
-    tmp/main --seed 1    # the game with this number
+    tmp/main --seed 1    # the game with this number, which is shown when a game ends
 
 | Type | To |
 |-|-|

@@ -29,7 +29,7 @@ test "a good swap wins the game" with scenarios {
     `You offer Ada 91 for 93. Ada: "Deal!"`,
     "  You    jump   04 71 75 82 93",
     "5:00  Now serving 93. That's yours!",
-    "The shutter comes down. The rule was:",
+    "The shutter comes down on game 1. The rule was:",
     "  You       305 min          30 min  71 (10) 82 (55) 93 (60) 04 (90) 75 (90)",
     "  Ada       365 min         -30 min  61 (5)  17 (90) 55 (90) 91 (90) 97 (90)",
     "You win!",
@@ -114,9 +114,18 @@ test "quitting at any point gives nothing away" with scenarios {
 // Whoever has the number can play the game out elsewhere, and read its rule.
 test "the game's number is kept back until closing time" with scenarios {
   with_tool(() => {
-    (day, closing) = run_command("--seed 878996").stdout.cut_text("The shutter comes down.")
+    (day, closing) = run_command("--seed 878996").stdout.cut_text("The shutter comes down")
     expect not day.contains("878996")
     expect closing is some(text) and text.contains("878996")
+  })
+}
+
+test "a random game is the one that its number deals, and gives nothing away" with scenarios {
+  with_tool(() => {
+    output = run_command("").stdout
+    closing = output.cut_text("comes down on game ").1 else panic("the day is played out")
+    seed = closing.cut('.').0.to_int() else panic("the game has a number")
+    referee.check_game(seed, "", output)
   })
 }
 

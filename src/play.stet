@@ -20,7 +20,7 @@ pub fn play(seed: Int) {
   claim never uses Game.answer except [visitors_make_offers]
 
   // The day ends with the rule that it began with, and that's the rule that is revealed.
-  claim before screen.closing(ended, rule, dealt) {
+  claim before screen.closing(ended, rule, dealt, _) {
     ended.clerk.is_closed()
       and last Deal.new returned first
       and rule == first.rule
@@ -32,7 +32,7 @@ pub fn play(seed: Int) {
 
   deal = Deal(seed)
   var game = Game(deal), player = Player { input: io.stdin() }
-  Console.print(screen.welcome(game, seed))
+  Console.print(screen.welcome(game))
   while not game.clerk.is_closed() {
     player.look_at(game)
     before = game.tickets.holders
@@ -45,7 +45,7 @@ pub fn play(seed: Int) {
   }
 
   rule = game.clerk.revealed_rule() else panic("the office has closed")
-  Console.print(screen.closing(game, rule, deal.holders))
+  Console.print(screen.closing(game, rule, deal.holders, seed))
 }
 
 fn visitors_make_offers(edit game: Game, edit player: Player) {

@@ -34,9 +34,9 @@ pub fn check_game(seed: Int, input: Str, output: Str) {
     your_notebook: Notebook().knowing(deal.slots[0], deal.rule.step(deal.slots[0])),
   }
 
-  referee.expect_text(screen.welcome(referee.stand_in(), seed +% 1))
+  referee.expect_text(screen.welcome(referee.stand_in()))
   while referee.calls.size < 12 and not referee.has_left { referee.follow_line() }
-  if referee.has_left { expect referee.unread.is_empty() } else { referee.check_closing() }
+  if referee.has_left { expect referee.unread.is_empty() } else { referee.check_closing(seed) }
 }
 
 fn stack(text: Str) -> List<Text> { text.lines().map(line => "{line}").reversed() }
@@ -161,8 +161,10 @@ fn Referee.hear_call(edit self, line: Str, called: Number) {
   expect line == "{time}  Now serving {called.zero_pad(2)}. {reaction}"
 }
 
-fn Referee.check_closing(self) {
+fn Referee.check_closing(self, seed: Int) {
   lines = @unread.reversed().map(line => line.words().list().join(" "))
+  expect lines.has("The shutter comes down on game {seed}. The rule was:")
+
   rule = @deal.rule
   teller = @deal.slots.map(slot => slot.name)
   for at, (slot, step) in [

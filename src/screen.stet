@@ -29,9 +29,9 @@ table outline(slot: Slot) -> Str {
   :skip => "Skip multiples of ? (4 to 9)."
 }
 
-pub fn welcome(game: Game, seed: Int) -> Text {
+pub fn welcome(game: Game) -> Text {
   """
-    NOW SERVING SOME NUMBER (game {seed})
+    NOW SERVING SOME NUMBER
 
     The clerk makes {calls_per_day} calls between {time_of(0)} and {time_of(calls_per_day)}, and gets each number from
     the one before it by a secret rule:
@@ -92,19 +92,20 @@ pub fn board(game: Game) -> Text {
 }
 
 // None of those depends on a step that you weren't told.
-pub proof fn screens_keep_secrets(a: Game, b: Game, a_seed: Int, b_seed: Int) {
+pub proof fn screens_keep_secrets(a: Game, b: Game) {
   require look_alike(a, b, :you)
-  claim welcome(a, a_seed) == welcome(b, b_seed)
+  claim welcome(a) == welcome(b)
   claim call(a) == call(b)
   claim board(a) == board(b)
 }
 
-// Reveals the rule, how it made each call, and everyone's total.
-pub fn closing(game: Game, rule: Rule, dealt: Holders) -> Text {
+// Reveals the rule, how it made each call, and everyone's total. The game's number is as secret as
+// the rule, which is drawn from it.
+pub fn closing(game: Game, rule: Rule, dealt: Holders, seed: Int) -> Text {
   told = Map.of(Seat.all, seat => (game.slots[Int(seat)], seat))
   """
 
-    The shutter comes down. The rule was:
+    The shutter comes down on game {seed}. The rule was:
 
     {steps(slot => "{rule.step(slot).describe().pad_end(38)}({name(told[slot])})")}
 

@@ -29,7 +29,7 @@ test "the board shows every ticket, and the calls so far" {
 test "the welcome and the board give away your step and no other" (seed: Int) {
   deal = Deal(seed)
   game = Game(deal)
-  for text in [welcome(game, seed), board(game)] {
+  for text in [welcome(game), board(game)] {
     for slot in Slot.all {
       expect text.contains(deal.rule.step(slot).describe()) == (slot == deal.slots[0])
     }
@@ -42,7 +42,7 @@ test "the closing shows the rule, its workings and the totals" {
   // Pretend that you began with Ada's 61, and she with your 04.
   var dealt = copy deal.holders
   dealt.swap(4, 61)
-  lines = closing(after_calls(12), deal.rule, dealt).lines().map(line => "{line}")
+  lines = closing(after_calls(12), deal.rule, dealt, 1).lines().map(line => "{line}")
   for line in [
     "  1. add   Add 10.                               (Ada)",
     "  4. skip  Skip multiples of 7.                  (Cleo)",
