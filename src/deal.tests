@@ -36,3 +36,26 @@ test "a step counts as used once it has changed a number" {
   expect slots_used(rule, [26, 33]) == Set.of([Slot.add])  // 33 is its own reverse.
   expect slots_used(rule, [54, 31]) == Set.of([Slot.add, :jump, :skip])
 }
+
+fn starts_lively(rule: Rule, yesterday: Number) -> Bool {
+  is_lively(rule, rule.finish_day([yesterday]))
+}
+
+test "a day isn't lively if someone's step changes no call" {
+  (rule, yesterday) = each(
+    // The only multiple of 9 that comes up is yesterday's 36, which is passed anyway.
+    (Rule { stride: 13, ending: 9, tens: 7, scale: :halve, divisor: 9 }, 36),
+
+    // Yesterday's 01 is doubled to 02, which is where counting up would have got to.
+    (Rule { stride: 12, ending: 8, tens: 0, scale: :double, divisor: 7 }, 1),
+
+    // 21 is reversed to 12. Left alone it would be halved to 10, and both count up to 20.
+    (Rule { stride: 6, ending: 1, tens: 2, scale: :halve, divisor: 7 }, 10),
+  )
+  expect not starts_lively(rule, yesterday)
+}
+
+test "a day isn't lively if a third step shows in its first half" {
+  // The fifth call halves 39 to 19, which has been called, and then skips 20.
+  expect not starts_lively(Rule { stride: 10, ending: 7, tens: 3, scale: :halve, divisor: 4 }, 89)
+}
