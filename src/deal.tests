@@ -1,3 +1,4 @@
+import ./by_hand
 import ./tickets { Tickets }
 import ./waiting
 
@@ -13,11 +14,22 @@ test "everyone starts with five tickets, two to be called, and the same total" (
   }
 }
 
-test "every step is used in the day, and two of them not in its first half" (seed: Int) {
-  deal = Deal(seed)
+// Counts the steps that one of the first calls couldn't do without.
+fn steps_needed(deal: Deal, calls: Size) -> Int {
   day = deal.rule.finish_day([deal.yesterday])
-  expect slots_used(deal.rule, day).size == 4
-  expect slots_used(deal.rule, day.first_items(7)).size <= 2
+  positions = List.filled_by(calls, at => at + 1)
+  Slot.all.count(slot => positions.any(call => {
+    by_hand.next(deal.rule, day[..call], without: slot) != day[call]
+  }))
+}
+
+// A bad day may be one in some hundreds, so this tries a run of seeds.
+test "every step changes a call, and two of them none in the day's first half" (seed: Int) {
+  for offset in 0..50 {
+    deal = Deal(seed +% offset)
+    expect steps_needed(deal, 12) == 4
+    expect steps_needed(deal, 6) <= 2
+  }
 }
 
 test "each player is told a different step" (seed: Int) {

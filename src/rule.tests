@@ -1,3 +1,5 @@
+import ./by_hand
+
 const sample = Rule { stride: 7, ending: 3, tens: 6, scale: :halve, divisor: 5 }
 
 test "each step does what its description says" {
@@ -25,26 +27,9 @@ test "skipping passes shown numbers too, and goes round after 99" {
   expect sample.next([99, 1, 92]) == 2
 }
 
-// The steps as a person would do them on paper, with the number written as two digits.
-fn next_by_hand(rule: Rule, shown: [Number]) -> Int {
-  var digits = "{100 + shown[shown.size - 1] + rule.stride}".last_bytes(2).char_list()
-  if "{digits[1]}" == "{rule.ending}" { digits.reverse() }
-
-  var number = "{digits[0]}{digits[1]}".to_int() else panic("two digits are a number")
-  if "{digits[0]}" == "{rule.tens}" {
-    number = if rule.scale is :halve { number / 2 } else { number + number }
-  }
-
-  loop {
-    if number >= 100 { number -= 100 }
-    if number % rule.divisor != 0 and not shown.any(seen => seen == number) { return number }
-    number += 1
-  }
-}
-
 test "a whole day matches the steps done by hand" (rule: Rule, yesterday: Number) {
   day = rule.finish_day([yesterday])
   expect day.size == 13 and day[0] == yesterday
   expect Set.of(day).size == 13
-  for call in 1..day.size { expect day[call] == next_by_hand(rule, day[..call]) }
+  for call in 1..day.size { expect day[call] == by_hand.next(rule, day[..call]) }
 }

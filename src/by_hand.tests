@@ -1,0 +1,21 @@
+// The steps as a person would do them on paper, with the number written as two digits.
+import ./rule { Number, Rule, Slot }
+
+// Works out the next call, leaving out the step in `without`.
+pub fn next(rule: Rule, shown: [Number], without: Slot? = none) -> Int {
+  stride = if without == :add { 0 } else { rule.stride }
+  var digits = "{100 + shown[shown.size - 1] + stride}".last_bytes(2).char_list()
+  if without != :flip and "{digits[1]}" == "{rule.ending}" { digits.reverse() }
+
+  var number = "{digits[0]}{digits[1]}".to_int() else panic("two digits are a number")
+  if without != :jump and "{digits[0]}" == "{rule.tens}" {
+    number = if rule.scale is :halve { number / 2 } else { number + number }
+  }
+
+  loop {
+    if number >= 100 { number -= 100 }
+    is_skipped = without != :skip and number % rule.divisor == 0
+    if not is_skipped and not shown.any(seen => seen == number) { return number }
+    number += 1
+  }
+}
