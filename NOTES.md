@@ -17,7 +17,8 @@
 
 ## Other rules that a player would notice
 - A rule always has the same four kinds of step, in the same order. Everyone knows who was told which.
-- Every step changes a number at least once in the day, and two of them don't until its second half.
+- Every step changes at least one call in the day, and two of them change none until its second half.
+  Passing a number that has been on the board doesn't count as the skip's doing.
 - The game's number gives the rule away, so it's shown only at closing time, and not if you quit.
 - Yesterday's number starts the rule off. It's on no ticket, and is never called.
 - Everyone is dealt one early call, the call that's as far from the end, and three hopeless numbers.

@@ -66,7 +66,7 @@ For a quick win, try `echo 'swap 91 93' | tmp/main --seed 1`.
 
 ## What's only tested
 - Each step does the arithmetic that its description says.
-- The deal gives everyone the same total and a different step, and every step is used in the day.
+- The deal gives everyone the same total and a different step, and every step changes some call.
 - Visitors choose sensible offers, and grow suspicious of eager ones.
 - What's printed. A referee (src/referee.tests) follows whole games with random deals and input, and
   keeps its own count of who holds what. It accounts for every line up to the last call, and then

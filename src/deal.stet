@@ -40,12 +40,9 @@ fn is_lively(rule: Rule, day: History) -> Bool {
 }
 
 fn slots_used(rule: Rule, shown: [Number]) -> Set<Slot> {
-  var used = Set.of([Slot.add])
+  var used = Set<Slot>()
   for call in 1..shown.size {
-    working = rule.work_out(shown[..call])
-    if working.flipped != working.added { used.add(:flip) }
-    if working.jumped != working.flipped { used.add(:jump) }
-    if working.jumped % rule.divisor == 0 { used.add(:skip) }
+    used.extend(Slot.all.filter(slot => rule.needs(slot, shown[..call])))
   }
 
   used

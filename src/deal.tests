@@ -41,7 +41,7 @@ test "a seed always gives the same deal, and seeds differ" {
   expect Set.of(List.filled_by(20, seed => Deal(seed).rule)).size == 20
 }
 
-test "a step counts as used once it has changed a number" {
+test "a step counts as used once it has changed a call" {
   rule = Rule { stride: 7, ending: 3, tens: 6, scale: :halve, divisor: 5 }
   expect slots_used(rule, [11, 18]) == Set.of([Slot.add])
   expect slots_used(rule, [16, 32]) == Set.of([Slot.add, :flip])

@@ -48,7 +48,7 @@ pub fn Rule.work_out(self, shown: [Number]) -> Working {
 
   added = (shown[shown.size - 1] + @stride) % 100
   flipped = if added % 10 == @ending { added % 10 * 10 + added / 10 } else { added }
-  jumped = if flipped / 10 == @tens { @scale.apply(flipped) } else { flipped }
+  jumped = @jump(flipped)
   Working { added, flipped, jumped, called: first_callable(jumped, @divisor, shown) }
 }
 
@@ -66,6 +66,24 @@ pub fn Rule.finish_day(self, shown: History) -> History {
   var day = copy shown
   while day.size <= calls_per_day { day.push(@next(day)) }
   day
+}
+
+// Says whether the next call would be another number without this step. A step can change a number
+// and still not be needed, since counting up may lead to the same call.
+pub fn Rule.needs(self, slot: Slot, shown: [Number]) -> Bool {
+  require 1 <= shown.size <= calls_per_day
+
+  Working { added, flipped, jumped, called } = @work_out(shown)
+  match slot {
+    :add => true
+    :flip => first_callable(@jump(added), @divisor, shown) != called
+    :jump => first_callable(flipped, @divisor, shown) != called
+    :skip => first_unshown(jumped, shown) != called
+  }
+}
+
+fn Rule.jump(self, number: Number) -> Number {
+  if number / 10 == @tens { @scale.apply(number) } else { number }
 }
 
 fn Scale.apply(self, number: Number) -> Number {
@@ -92,6 +110,12 @@ fn first_callable(from: Number, divisor: Divisor, shown: [Number]) -> Number {
   spec spare: [Number] = [1, 11, 13, 17, 19, 23, 29, 31, 37, 41, 43, 47, 53]
   proof pigeonhole(spare, number => number, shown)
   panic("there's always a number left to call")
+}
+
+fn first_unshown(from: Number, shown: [Number]) -> Number {
+  var number: Number = from
+  while shown.has(number) { number = (number + 1) % 100 }
+  number
 }
 
 const rule_count = 9 * 10 * 10 * 2 * 6
