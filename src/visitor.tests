@@ -37,6 +37,14 @@ test "the same offer is refused once it has been made eagerly" {
   expect verdict_after(3, unsure(), given: 18, wanted: 19) == :suspicious
 }
 
+test "it's eager to offer a ticket that you kept asking for, or to ask for one you kept offering" {
+  offer = Offer { from: :you, given: 18, to: :ada, wanted: 19 }
+  earlier = each(Offer { ..offer, given: 50, wanted: 18 }, Offer { ..offer, given: 19, wanted: 50 })
+  heard = List.filled(3, Heard { offer: earlier, calls_made: 2 })
+  expect in_room([(18, :you), (19, :ada)], heard, room => judge(offer, unsure(), room))
+    == :suspicious
+}
+
 test "no amount of eagerness puts a visitor off a sure thing" {
   expect verdict_after(50, sure(), given: 18, wanted: 19) == :accepts
 }
