@@ -146,11 +146,21 @@ fn saving_for_receiver(offer: Offer, notebook: Notebook, shown: History) -> Savi
 // Counts the asker's earlier offers that were made to the same visitor since the last call, or that
 // were about either of the same tickets.
 fn eagerness(offer: Offer, heard: [Heard], calls_made: Int) -> Size {
+  // Nobody can keep on about a ticket unnoticed, whoever held it at the time.
+  claim every ticket in [offer.given, offer.wanted] {
+    result
+      >= heard.count(earlier => earlier.offer.from == offer.from and names(earlier.offer, ticket))
+  }
+
   heard.count(earlier => {
     is_pestering = earlier.offer.to == offer.to and earlier.calls_made == calls_made
     is_harping = earlier.offer.wanted == offer.wanted or earlier.offer.given == offer.given
     earlier.offer.from == offer.from and (is_pestering or is_harping)
   })
+}
+
+spec fn names(offer: Offer, ticket: Number) -> Bool {
+  offer.given == ticket or offer.wanted == ticket
 }
 
 fn suspicion(seat: Seat, eager_offers: Size) -> Percent {
