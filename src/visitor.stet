@@ -152,9 +152,10 @@ fn eagerness(offer: Offer, heard: [Heard], calls_made: Int) -> Size {
       >= heard.count(earlier => earlier.offer.from == offer.from and names(earlier.offer, ticket))
   }
 
+  tickets = [offer.given, offer.wanted]
   heard.count(earlier => {
     is_pestering = earlier.offer.to == offer.to and earlier.calls_made == calls_made
-    is_harping = earlier.offer.wanted == offer.wanted or earlier.offer.given == offer.given
+    is_harping = tickets.has(earlier.offer.given) or tickets.has(earlier.offer.wanted)
     earlier.offer.from == offer.from and (is_pestering or is_harping)
   })
 }
