@@ -1,6 +1,7 @@
 // One hour in the office: the clerk, the tickets, and what each player knows.
 import ./clerk { Clerk }
 import ./deal { Deal }
+import ./forecast { Forecast }
 import ./notebook {
   Notebook, calling, either_order, explaining, explaining_one_more, explains, having,
 }
@@ -108,7 +109,11 @@ pub fn Game.new(deal: Deal) -> Game {
   }
 }
 
-pub fn Game.your_notebook(self) -> read Notebook { @notebooks[Int(Seat.you)] }
+pub fn Game.your_notebook(self) -> read Notebook {
+  claim result.candidates == having(@bystander.candidates, @slots[Int(Seat.you)], @your_step)
+
+  @notebooks[Int(Seat.you)]
+}
 
 // The visitors take turns at going first.
 pub fn Game.turn_order(self) -> List<Seat> {
@@ -242,6 +247,12 @@ fn Game.wish_of(self, seat: Seat) -> Offer? {
 }
 
 fn Game.verdict_on(self, offer: Offer) -> Verdict {
+  // A visitor never accepts a loss by its own notebook, which knows more than the bystander's.
+  claim if result is :accepts {
+    forecast = Forecast(@notebooks[Int(offer.to)], @clerk.shown)
+    forecast.wait_seconds(offer.given) < forecast.wait_seconds(offer.wanted)
+  }
+
   visitor.judge(offer, @notebooks[Int(offer.to)], @room())
 }
 

@@ -1,5 +1,4 @@
 import random
-import ./forecast { Forecast }
 
 // Plays a whole game in which you make and answer offers at random, and follows the tickets with a
 // plain map that changes only when both owners were heard to agree.

@@ -36,6 +36,8 @@ pub fn Notebook.possible_steps(self, slot: Slot) -> List<Step> {
     any rule in @candidates { rule.step(slot) == step }
   }
 
+  claim every rule in @candidates { result.has(rule.step(slot)) }
+
   var steps = List<Step>()
   for rule in @candidates { steps.push_unique(rule.step(slot)) }
   steps

@@ -31,6 +31,12 @@ pub fn Rule.step(self, slot: Slot) -> Step {
   }
 }
 
+// No part of the rule is left out of the four steps, so pooling them would give all of it.
+pub proof fn steps_make_up_the_rule(a: Rule, b: Rule) {
+  require Slot.all.all(slot => a.step(slot) == b.step(slot))
+  claim a == b
+}
+
 pub fn Step.describe(self) -> Text {
   match self {
     :add(stride) => "Add {stride}."
