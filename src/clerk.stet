@@ -1,7 +1,8 @@
 // The clerk, who keeps the rule secret until closing time and calls numbers by it.
 import ./rule { History, Number, Rule, calls_per_day }
 
-pub type Clerk { rule: Rule, pub readonly shown: History }
+// A clerk can't be copied, so nobody can run one ahead to see the calls that are coming.
+pub unique type Clerk { rule: Rule, pub readonly shown: History }
   // The rule is fixed before play, and a number stays in the history once it has been shown.
   claim every method {
     @rule == old @rule and @shown[..(old @shown).size] == old @shown

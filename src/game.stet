@@ -11,7 +11,8 @@ import ./visitor { Heard, Room, Verdict }
 
 type Notebooks = List<Notebook> where it.size == 4
 
-pub type Game {
+// A game can't be copied, so nobody can go back to an earlier one and undo a call or a swap.
+pub unique type Game {
   pub readonly clerk: Clerk,
   pub readonly tickets: Tickets,
   pub readonly slots: [Slot; 4],
