@@ -3,19 +3,33 @@ import ./rule { Number, Rule, Slot }
 
 // Works out the next call, leaving out the step in `without`.
 pub fn next(rule: Rule, shown: [Number], without: Slot? = none) -> Int {
+  after_each_step(rule, shown, without)[3]
+}
+
+pub fn after_each_step(rule: Rule, shown: [Number], without: Slot? = none) -> [Int; 4] {
   stride = if without == :add { 0 } else { rule.stride }
   var digits = "{100 + shown[shown.size - 1] + stride}".last_bytes(2).char_list()
+  added = number_of(digits)
   if without != :flip and "{digits[1]}" == "{rule.ending}" { digits.reverse() }
 
-  var number = "{digits[0]}{digits[1]}".to_int() else panic("two digits are a number")
+  flipped = number_of(digits)
+  var number = flipped
   if without != :jump and "{digits[0]}" == "{rule.tens}" {
     number = if rule.scale is :halve { number / 2 } else { number + number }
   }
 
+  jumped = number % 100
   loop {
     if number >= 100 { number -= 100 }
     is_skipped = without != :skip and number % rule.divisor == 0
-    if not is_skipped and not shown.any(seen => seen == number) { return number }
+    if not is_skipped and not shown.any(seen => seen == number) {
+      return [added, flipped, jumped, number]
+    }
+
     number += 1
   }
+}
+
+fn number_of(digits: [Char]) -> Int {
+  "{digits[0]}{digits[1]}".to_int() else panic("two digits are a number")
 }

@@ -1,4 +1,5 @@
 import ./deal { Deal }
+import ./rule { History, all_rules }
 
 // In game 1 you know the jump. The calls are 61 71 81 92 02 12 22 16 62 72 82 93.
 fn page_after(calls: Int) -> Text {
@@ -45,4 +46,48 @@ test "an unknown jump is listed for halving and for doubling" {
     halve if it starts with 0, 1, 2, 3, 4, 5, 6, 7, 8 or 9,
             or double if it starts with 0, 1, 2, 3, 4, 5, 6, 7, 8 or 9
     """
+}
+
+type CallsMade = Int where 0 <= it <= 11
+
+// Plays out every rule, and works the figures out from the days that began as this one did.
+test "the figures agree with a count of the rules" (seed: Int, calls: CallsMade) {
+  deal = Deal(seed)
+  var game = Game(deal)
+  for _ in 0..calls { _ = game.call() }
+
+  var yours = List<History>(), common = List<History>()
+  for rule in all_rules() {
+    day = rule.finish_day([deal.yesterday])
+    if day[..=calls] != game.clerk.shown { continue }
+    common.push(day)
+    if rule.step(deal.slots[0]) == game.your_step { yours.push(day) }
+  }
+
+  lines = page(game).lines().map(line => line.words().list().join(" "))
+  expect lines[0].trim_prefix("Just ").starts_with("{yours.size.with_commas()} rule")
+
+  next_calls = yours.map(day => day[calls + 1])
+  ranked = Set.of(next_calls).keys().sorted_by(call => (-next_calls.count(n => n == call), call))
+  chances = ranked.first_items(4).map(call => {
+    "{call.zero_pad(2)} ({100 * next_calls.count(n => n == call) / yours.size}%)"
+  })
+
+  more = if ranked.size > 4 { ", or another" } else { "" }
+  expect lines.has("The next call: {chances.join(", ")}{more}")
+
+  for seat in Seat.all {
+    waits = game.tickets.hand(seat)
+      .filter(ticket => not game.clerk.shown.has(ticket))
+      .map(ticket => {
+        " {ticket.zero_pad(2)} ({average_wait(ticket, yours)}/{average_wait(ticket, common)})"
+      })
+
+    expect lines.has("{name(seat)}{waits.join("")}")
+  }
+}
+
+fn average_wait(ticket: Number, days: [History]) -> Int {
+  total = days.sum(day => if day.find(ticket) is some(call) { 5 * call } else { 90 })
+  (2 * total + days.size) / (2 * days.size)
 }

@@ -1,6 +1,7 @@
 // A referee for whole games at the terminal. It's given the deal and what you typed, and follows
 // the game by reading what was printed. Until the last call it accounts for every line, so an extra
 // word that gave a step away would fail.
+import ./by_hand
 import ./command
 import ./deal { Deal }
 import ./game { Game }
@@ -151,14 +152,13 @@ fn Referee.hear_call(edit self, line: Str, called: Number) {
   @your_notebook.hear([@deal.yesterday] + @calls, called)
   @calls.push(called)
 
-  time = if @calls.size == 12 { "5:00" } else { "4:{(5 * @calls.size).zero_pad(2)}" }
   reaction = match @holders[called] {
     none => "Nobody stirs."
     some(:you) => "That's yours!"
     some(seat) => "{names[Int(seat)]} goes up to the counter."
   }
 
-  expect line == "{time}  Now serving {called.zero_pad(2)}. {reaction}"
+  expect line == "{time_of(@calls.size)}  Now serving {called.zero_pad(2)}. {reaction}"
 }
 
 fn Referee.check_closing(self, seed: Int) {
@@ -177,9 +177,22 @@ fn Referee.check_closing(self, seed: Int) {
     expect lines.has("{at + 1}. {slot} {step} ({names[told]})")
   }
 
+  for call in 1..=12 { expect lines.has(@working_line(call)) }
+
   ranked = Seat.all.sorted_by(seat => @total(seat))
   winners = ranked.filter(seat => @total(seat) == @total(ranked[0]))
   expect lines.last_items(6) == ranked.map(seat => @score_line(seat)) + ["", verdict(winners)]
+}
+
+// A step that leaves the number alone shows a dot.
+fn Referee.working_line(self, call: Int) -> Text {
+  shown = [@deal.yesterday] + @calls[..call - 1]
+  numbers = by_hand.after_each_step(@deal.rule, shown)
+  steps = List.filled_by(4, at => {
+    if at > 0 and numbers[at] == numbers[at - 1] { "." } else { numbers[at].zero_pad(2) }
+  })
+
+  "{time_of(call)} {shown[call - 1].zero_pad(2)} {steps.join(" ")} {@calls[call - 1].zero_pad(2)}"
 }
 
 fn Referee.score_line(self, seat: Seat) -> Text {
@@ -207,6 +220,10 @@ fn verdict(winners: [Seat]) -> Text {
     [a, b, c] => "{a}, {b} and {c} tie for the shortest wait."
     else => "You, Ada, Boris and Cleo tie for the shortest wait."
   }
+}
+
+fn time_of(call: Int) -> Text {
+  if call == 12 { "5:00" } else { "4:{(5 * call).zero_pad(2)}" }
 }
 
 fn number(word: Str) -> Number {

@@ -26,6 +26,28 @@ test "the board shows every ticket, and the calls so far" {
     """
 }
 
+type CallsMade = Int where 0 <= it <= 12
+
+test "any board has each ticket with its holder, waiting or served" (seed: Int, calls: CallsMade) {
+  deal = Deal(seed)
+  var game = Game(deal), served = List<Number>()
+  for _ in 0..calls { served.push(game.call()) }
+
+  lines = board(game).lines().map(line => "{line}")
+  column = lines[1].find_bytes("served") else panic("the board has that heading")
+  for at, seat in Seat.all {
+    waiting = game.tickets.hand(seat).filter(ticket => not served.has(ticket))
+    row = lines[2 + at].pad_end(column)
+    expect row[..column].words().list().join(" ")
+      == "{name(seat)} {deal.slots[at].name} {waiting.map(n => n.zero_pad(2)).join(" ")}"
+    expect row[column..]
+      == served.filter(n => deal.holders[n] == seat).map(n => n.zero_pad(2)).join(" ")
+  }
+
+  shown = ([deal.yesterday] + served).map(number => number.zero_pad(2))
+  expect lines[6].starts_with("  Board: {shown.join(" > ")}  ({12 - calls} call")
+}
+
 test "the welcome and the board give away your step and no other" (seed: Int) {
   deal = Deal(seed)
   game = Game(deal)
