@@ -1,6 +1,14 @@
 # Notes
 
 ## Open questions about the spec
+- **May the deal give the rule away?** Everyone is told that each hand has two calls and the same
+  total. In about 84% of games, only one day's calls fit that and the opening board, so a player with
+  a computer can know them all before the first. The visitors don't use this. Hands that are drawn
+  without looking at the rule would give nothing away, but wouldn't start equal.
+- **May you question a visitor without limit?** "No, thank you" always means that it expects no gain,
+  however suspicious it is. So by trying every swap before the first call, a player with a computer
+  can work out all three visitors' steps in about 83% of games. The alternatives are a limit on your
+  offers, or a pestered visitor who refuses everything in the same words.
 - **How many people play?** The spec doesn't say. One person plays against three computer visitors.
 - **What is "total waiting time" with several tickets?** Each ticket is an errand of its own, and a
   player's total adds up the waits of all the tickets that they end up with.
@@ -30,5 +38,6 @@
 - A visitor judges an offer by what it expects to save, and by the worst that the asker's step could
   mean. The worst case counts for more with each offer that the asker has made to it since the last
   call, or has ever made about either ticket. Suspicion never stops it from taking a sure gain.
+- `notes` rounds chances down, so a call that's listed at 0% is still possible.
 - The end of input counts as `sit`: every later offer is refused, and the day is played out.
   `quit` reveals nothing. Both exit with 0.

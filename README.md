@@ -18,7 +18,7 @@ revealed with everyone's total wait, and the lowest total wins.
 | `swap 91 93`, or `91 93` | offer your 91 for someone's 93 |
 | `yes`, `no` | answer an offer |
 | Enter, or `wait` | wait for the next call |
-| `notes` | see which rules still fit what you know, and what they predict for each ticket |
+| `notes` | see which rules still fit your step and the calls, and what they predict for each ticket |
 | `board` | see the tickets and the calls so far |
 | `sit` | swap no more, and wait until closing time |
 | `help`, `quit` | list the commands, or leave |
@@ -37,14 +37,16 @@ For a quick win, try `echo 'swap 91 93' | tmp/main --seed 1`.
   The steps' arithmetic and their wording are only tested.
 
 **What each player knows**
-- The step that you're told is true.
+- The step that you're told is true, and the four steps together make up the whole rule. That each
+  one's number is the one that the clerk uses for it is only tested.
 - Each player's candidates are exactly the rules that fit their own step and the calls so far. So the
   true rule is always among them.
 - A visitor can't peek. Take two games with the same calls, tickets and offers so far, which differ in
   steps that it wasn't told. It makes the same offer in both, and gives the same answer to any offer.
 - In two such games that differ in steps that you weren't told, you get the same welcome, board, notes
-  and announcement of the latest call. That no other line gives a step away is only tested. What the
-  visitors offer and answer does hint at their steps, as it's meant to.
+  and announcement of the latest call. That no other line gives a step away is only tested.
+- Those two proofs don't cover what can be worked out from the tickets, which are dealt by the rule,
+  or from the visitors' offers and answers. Both can give away a lot: see the questions in NOTES.md.
 
 **Tickets and swaps**
 - Each ticket has one holder. None appears or vanishes, and a called ticket stays where it is.
@@ -55,6 +57,8 @@ For a quick win, try `echo 'swap 91 93' | tmp/main --seed 1`.
   two numbers, and the question's wording, are only tested.
 - A visitor offers only its own ticket for someone else's, and never one that has been called.
 - Every offer is remembered, and a visitor never asks about a pair of tickets that has come up before.
+- Each earlier offer that the asker has made about either ticket counts as eagerness. How much warier
+  that makes a visitor is only tested.
 - A visitor never accepts a swap that its own forecast says is a loss. The forecast is only tested,
   and so is that visitors make and accept any offers at all.
 - Choosing, making or judging an offer can't crash the game, provided that the last one was answered.
@@ -70,8 +74,9 @@ For a quick win, try `echo 'swap 91 93' | tmp/main --seed 1`.
 - Visitors choose sensible offers, and grow suspicious of eager ones.
 - What's printed. A referee (src/referee.tests) follows whole games with random deals and input, and
   keeps its own count of who holds what. It accounts for every line up to the last call, and then
-  checks the revealed rule, each player's total and the winner. The layout of the board, the figures in
-  the notes and the closing table of workings are checked in game 1 alone.
+  checks the game's number, the revealed rule and its workings, each player's total and the winner.
+  The board and the figures in the notes are checked in random games too. The notes' lists of possible
+  steps, and most of the spacing, are checked in game 1 alone.
 
 ## What's checked as the game runs
 That each offer is answered before the next offer or call, and the indexes and arithmetic in dealing
