@@ -29,6 +29,7 @@ pub proof fn notes_keep_secrets(a: Game, b: Game) {
   require look_alike(a, b, :you), not a.clerk.is_closed()
   claim page(a) == page(b)
 
+  // Your notebook is the only private thing that the page reads.
   prove identical(a.your_notebook(), b.your_notebook())
 }
 
