@@ -147,10 +147,10 @@ fn saving_for_receiver(offer: Offer, notebook: Notebook, shown: History) -> Savi
 // were about either of the same tickets.
 fn eagerness(offer: Offer, heard: [Heard], calls_made: Int) -> Size {
   // Nobody can keep on about a ticket unnoticed, whoever held it at the time.
-  claim every ticket in [offer.given, offer.wanted] {
-    result
-      >= heard.count(earlier => earlier.offer.from == offer.from and names(earlier.offer, ticket))
-  }
+  claim result >= heard.count(earlier => {
+    earlier.offer.from == offer.from
+      and (names(earlier.offer, offer.given) or names(earlier.offer, offer.wanted))
+  })
 
   tickets = [offer.given, offer.wanted]
   heard.count(earlier => {
