@@ -1,27 +1,20 @@
 # Notes
 
 ## Open questions about the spec
-- **May the deal give the rule away?** Everyone is told that each hand has two calls and the same
-  total. In about 84% of games, only one day's calls fit that and the opening board, so a player with
-  a computer can know them all before the first. The visitors don't use this. Hands that are drawn
-  without looking at the rule would give nothing away, but wouldn't start equal.
-- **May you question a visitor without limit?** "No, thank you" always means that it expects no gain,
-  however suspicious it is. So by trying every swap before the first call, a player with a computer
-  can work out all three visitors' steps in about 83% of games. The alternatives are a limit on your
-  offers, or a pestered visitor who refuses everything in the same words.
-- **How many people play?** The spec doesn't say. One person plays against three computer visitors.
-- **What is "total waiting time" with several tickets?** Each ticket is an errand of its own, and a
-  player's total adds up the waits of all the tickets that they end up with.
+None.
 
 ## Rules that must always hold
 1. The clerk's rule is fixed before play, and every call follows it.
 2. No number is called twice.
-3. A computer visitor never rules out the true rule, whatever anyone offers or refuses.
+3. No player's notebook ever loses the true rule, whatever anyone offers, refuses or buys.
 4. A swap happens only when both owners have agreed to that very swap.
 5. Each ticket has one holder. No ticket appears or vanishes, and a called ticket stays where it is.
-6. A computer visitor knows only its own step and what everyone can see.
-7. The totals at the end are the true waits of the tickets that each player holds.
-8. Until closing time, you're shown only your own step and what everyone can see.
+6. A computer visitor acts only on its own step, any step that it bought, and what everyone can see.
+7. A total is the true waits of the tickets that the player ends up with, plus minutes paid, less
+   minutes received. The four totals always add up to 1,340.
+8. Until closing time, you're shown only your own step, those that you bought, and what everyone can see.
+9. A step that's sold is the true one, and only its buyer is told it.
+10. Minutes move only in an agreed sale, once, from its buyer to its seller.
 
 ## Other rules that a player would notice
 - A rule always has the same four kinds of step, in the same order. Everyone knows who was told which.
@@ -33,11 +26,26 @@
   So all totals start at 335 minutes. Equal totals share the win.
 - Tickets and offers are public, and swaps are one for one.
 - Before each call, each visitor may make one offer, and then you may make any number.
+- On your move you may buy the step that a visitor was told. It always sells, and it's still your move.
+  A refusal costs nothing and changes nothing: you can't buy a step for which your notes leave just one
+  possibility, or while an offer is waiting for your answer.
+- A visitor who has sold to you tries once to buy a step, at its next turn, before it chooses its
+  ticket offer. It has no turn after the last call. Selling to a visitor sends nobody shopping.
+- It wants the step with the most possibilities in its own notebook, or the earlier step on a tie, and
+  nothing if all are settled. Each digit with "halve" or "double" is one possibility for the jump.
+- It pays 5 minutes to the player who was told that step, so nothing is resold. Another visitor always
+  sells, and you sell only by saying yes.
+- Sales are public, apart from the step itself. The board lists them, below the steps that you know.
+  The bystander's figures ignore them.
+- Once there has been a sale, the closing table has "paid for steps", which is negative for a net
+  seller. "Total wait" includes it, and "saved by swaps" counts tickets alone.
+- A visitor makes and judges ticket offers by all the steps that it knows.
 - A visitor offers only a swap that's good by its own notebook and doesn't look bad to a bystander,
   and never for a pair of tickets that has come up before.
-- A visitor judges an offer by what it expects to save, and by the worst that the asker's step could
-  mean. The worst case counts for more with each offer that the asker has made to it since the last
-  call, or has ever made about either ticket. Suspicion never stops it from taking a sure gain.
+- A visitor judges an offer by what it expects to save, and by the worst that the step that the asker
+  was first told could mean. The worst case counts for more with each ticket offer that the asker has
+  made to it since the last call, or has ever made about either ticket. A sale isn't such an offer.
+  Suspicion never stops it from taking a sure gain.
 - `notes` rounds chances down, so a call that's listed at 0% is still possible.
 - The end of input counts as `sit`: every later offer is refused, and the day is played out.
   `quit` reveals nothing. Both exit with 0.

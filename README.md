@@ -30,6 +30,14 @@ For a quick win, try `echo 'swap 91 93' | tmp/main --seed 1`.
   each time you pester them. Ada is the most trusting, and Cleo the least.
 - Eight of the twelve calls are on somebody's ticket. No notebook takes that into account, but you can.
 
+## Two limits
+Only a player with a computer can fully exploit either of these, so both are left as they are.
+- **The even deal can give the calls away.** Each hand has two calls and the same total. In about 84%
+  of games, only one day's calls fit that and the opening board. The visitors don't use this.
+- **Your offers are unlimited, and the answers can give steps away.** "No, thank you" always means that
+  a visitor expects no gain. Trying every swap before the first call reveals all three visitors' steps
+  in about 83% of games.
+
 ## What's proved
 **The clerk**
 - The rule never changes during a game, every call follows it, and no number is called twice. The
@@ -46,7 +54,7 @@ For a quick win, try `echo 'swap 91 93' | tmp/main --seed 1`.
 - In two such games that differ in steps that you weren't told, you get the same welcome, board, notes
   and announcement of the latest call. That no other line gives a step away is only tested.
 - Those two proofs don't cover what can be worked out from the tickets, which are dealt by the rule,
-  or from the visitors' offers and answers. Both can give away a lot: see the questions in NOTES.md.
+  or from the visitors' offers and answers. Both can give away a lot: see "Two limits" above.
 
 **Tickets and swaps**
 - Each ticket has one holder. None appears or vanishes, and a called ticket stays where it is.
