@@ -1,8 +1,10 @@
 // The lines that you can type.
 import ./rule { Number }
+import ./tickets { Seat }
 
 pub type Command =
   | swap(given: Number, wanted: Number)
+  | buy(seller: Seat?)  // The seller is none unless the line names a visitor.
   | wait
   | yes
   | no
@@ -15,6 +17,7 @@ pub type Command =
 pub const help = """
   Commands:
     swap 12 34  offer your 12 for someone's 34 (or just type 12 34)
+    buy ada     buy a visitor's step, for 5 min, then 10, then 15
     yes, no     answer an offer
     wait        wait for the next call (or just press Enter)
     board       show the tickets and the calls so far
@@ -37,6 +40,8 @@ pub fn parse(line: [u8]) -> Command? {
     ["sit"] => :sit
     ["help" | "h" | "?"] => :help
     ["quit" | "q"] => :quit
+    ["buy", name] => :buy(visitor(name))
+    ["buy", ..] => :buy(none)
     [given, wanted] | ["swap" | "s", given, wanted] | ["swap" | "s", given, "for", wanted] =>
       :swap(try ticket(given), try ticket(wanted))
     else => none
@@ -44,6 +49,11 @@ pub fn parse(line: [u8]) -> Command? {
 }
 
 fn ticket(word: Str) -> Number? { Number.of(try word.parse_digits(10)) }
+
+fn visitor(name: Str) -> Seat? {
+  seat = try Seat.from_name(name)
+  if seat is :you { none } else { seat }
+}
 
 test parse {
   ""                       => :wait
@@ -56,6 +66,14 @@ test parse {
   "swap 12 100"            => none
   "swap -1 5"              => none
   "1 99999999999999999999" => none
+  "buy ada"                => :buy(:ada)
+  " BUY  Boris"            => :buy(:boris)
+  "buy CLEO"               => :buy(:cleo)
+  "buy"                    => :buy(none)
+  "buy you"                => :buy(none)
+  "buy dave"               => :buy(none)
+  "buy 12"                 => :buy(none)
+  "buy ada boris"          => :buy(none)
   "dance"                  => none
   "yes please"             => none
 }

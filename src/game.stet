@@ -3,15 +3,16 @@ import ./clerk { Clerk }
 import ./deal { Deal }
 import ./forecast { Forecast }
 import ./notebook {
-  Notebook, calling, either_order, explaining, explaining_one_more, explains, having,
+  Notebook, agree, calling, either_order, explaining, explaining_one_more, explains, having,
 }
 import ./rule { Number, Rule, Slot, Step, all_rules }
+import ./sales { Sale, purchases, your_prices }
 import ./tickets { Offer, Seat, Tickets, can_offer, is_about, is_between_owners, is_swapped }
 import ./visitor { Heard, Room, Verdict }
 
 type Notebooks = List<Notebook> where it.size == 4
 
-// A game can't be copied, so nobody can go back to an earlier one and undo a call or a swap.
+// A game can't be copied, so nobody can go back to an earlier one and undo a call, swap or sale.
 pub unique type Game {
   pub readonly clerk: Clerk,
   pub readonly tickets: Tickets,
@@ -20,6 +21,7 @@ pub unique type Game {
   notebooks: Notebooks,
   pub readonly bystander: Notebook,
   heard: List<Heard> = [],
+  pub readonly sales: List<Sale> = [],
 }
   // The rule is fixed before play.
   claim every method { @clerk.secret() == (old @clerk).secret() }
@@ -32,7 +34,7 @@ pub unique type Game {
   // The step that you're told is true.
   claim @your_step == @clerk.secret().step(@slots[Int(Seat.you)])
 
-  // Nobody is told another step, and no ticket appears or vanishes.
+  // Who was told which step never changes, and no ticket appears or vanishes.
   claim every method { @slots == old @slots }
   claim every method {
     every number in 0..100 {
@@ -51,12 +53,13 @@ pub unique type Game {
   claim every notebook in @notebooks { notebook.candidates.has(@clerk.secret()) }
   claim @bystander.candidates.has(@clerk.secret())
 
-  // A player's notebook is the bystander's and their own step, and nothing more.
-  claim every seat in 0..4 {
+  // A player's notebook is the bystander's and the steps that they were told or bought, and no
+  // more.
+  claim every seat: Seat {
     every rule: Rule {
-      @notebooks[seat].candidates.has(rule)
+      @notebooks[Int(seat)].candidates.has(rule)
         == (@bystander.candidates.has(rule)
-          and rule.step(@slots[seat]) == @clerk.secret().step(@slots[seat]))
+          and agree(rule, @clerk.secret(), known_slots(seat, @slots, @sales)))
     }
   }
 
@@ -67,9 +70,9 @@ pub unique type Game {
 
   // The same goes for the rules' order and how often each is listed, which a forecast could notice.
   claim @bystander.candidates == explaining(all_rules(), @clerk.shown)
-  claim every seat in 0..4 {
-    slot = @slots[seat]
-    @notebooks[seat].candidates == having(@bystander.candidates, slot, @clerk.secret().step(slot))
+  claim every seat: Seat {
+    @notebooks[Int(seat)].candidates
+      == having(@bystander.candidates, known_slots(seat, @slots, @sales), @clerk.secret())
   }
 
   // An offer that's waiting for its answer is for tickets that haven't been called.
@@ -88,10 +91,21 @@ pub unique type Game {
     }
   }
 
+// The slots whose steps the seat was told or has bought.
+pub spec fn known_slots(seat: Seat, slots: [Slot; 4], sales: [Sale]) -> [Slot] {
+  [slots[Int(seat)]] + sales.filter(sale => sale.buyer == seat).map(sale => sale.slot)
+}
+
 // An offer to a visitor, and how it was answered.
 pub data Exchange { offer: Offer, verdict: Verdict }
 
 pub type Turn = passed | asked_you(Offer) | asked_visitor(Exchange)
+
+// A sale to you, and the step that was whispered.
+pub data Purchase { sale: Sale, step: Step }
+
+// Your notes leave just one possibility for the step that you tried to buy.
+pub type AlreadyKnown {}
 
 pub fn Game.new(deal: Deal) -> Game {
   claim result.clerk.secret() == deal.rule and result.tickets.holders == deal.holders
@@ -111,7 +125,8 @@ pub fn Game.new(deal: Deal) -> Game {
 }
 
 pub fn Game.your_notebook(self) -> read Notebook {
-  claim result.candidates == having(@bystander.candidates, @slots[Int(Seat.you)], @your_step)
+  claim result.candidates
+    == having(@bystander.candidates, known_slots(:you, @slots, @sales), @clerk.secret())
 
   @notebooks[Int(Seat.you)]
 }
@@ -132,15 +147,15 @@ pub fn Game.call(edit self) -> Number {
   @bystander.hear(before, called)
   for edit notebook in @notebooks { notebook.hear(before, called) }
 
-  // Each notebook lost the same rules as the bystander's, so it still differs by just one step.
-  prove every seat in 0..4 {
-    slot = @slots[seat]
-    @notebooks[seat].candidates == having(@bystander.candidates, slot, @clerk.secret().step(slot))
+  // Each notebook lost the same rules as the bystander's, so it still differs by just its steps.
+  prove every seat: Seat {
+    @notebooks[Int(seat)].candidates
+      == having(@bystander.candidates, known_slots(seat, @slots, @sales), @clerk.secret())
   } by {
     either_order(
       (old @bystander).candidates,
-      @slots[seat],
-      @clerk.secret().step(@slots[seat]),
+      known_slots(seat, @slots, @sales),
+      @clerk.secret(),
       before,
       called,
     )
@@ -214,6 +229,27 @@ pub fn Game.answer(edit self, accepts: Bool) {
   @tickets.answer(:you, accepts)
 }
 
+// Buys you the step that a visitor was told. A visitor always sells.
+pub fn Game.buy(edit self, seller: Seat) -> Purchase {
+  require seller != :you, @tickets.pending is none
+
+  slot = @slots[Int(seller)]
+  if @your_notebook().settled_step(slot) is not none { fail AlreadyKnown {} }
+
+  sale = Sale { buyer: :you, seller, slot, price: your_prices[purchases(:you, @sales).size] }
+  Purchase { sale, step: @sell(sale) }
+}
+
+// Records an agreed sale. The seller reads the step from their own notebook, and the buyer notes
+// it.
+fn Game.sell(edit self, sale: Sale) -> Step {
+  step =
+    @notebooks[Int(sale.seller)].settled_step(sale.slot) else panic("the seller was told this step")
+  @notebooks[Int(sale.buyer)] = @notebooks[Int(sale.buyer)].knowing(sale.slot, step)
+  @sales.push(sale)
+  step
+}
+
 fn Game.ask_visitor(edit self, from: Seat, given: Number, wanted: Number) -> Exchange {
   require @tickets.pending is none
   proved require from == :you
@@ -267,17 +303,17 @@ fn Game.room(self) -> Room {
   }
 }
 
-// Says that two games differ only in the steps that the seat wasn't told.
+// Says that two games differ only in the steps that the seat wasn't told and hasn't bought.
 pub spec fn look_alike(a: Game, b: Game, seat: Seat) -> Bool {
-  slot = a.slots[Int(seat)]
   a.clerk.shown == b.clerk.shown
     and a.tickets == b.tickets
     and a.heard == b.heard
     and a.slots == b.slots
-    and a.clerk.secret().step(slot) == b.clerk.secret().step(slot)
+    and a.sales == b.sales
+    and agree(a.clerk.secret(), b.clerk.secret(), known_slots(seat, a.slots, a.sales))
 }
 
-// A visitor's offers and answers never depend on a step that it wasn't told.
+// A visitor's offers and answers never depend on a step that it wasn't told and hasn't bought.
 pub proof fn visitors_cannot_peek(a: Game, b: Game, seat: Seat, offer: Offer) {
   require look_alike(a, b, seat)
   claim a.wish_of(seat) == b.wish_of(seat)

@@ -138,3 +138,17 @@ test "each visitor has one turn before each call, and they take turns at going f
     _ = game.call()
   }
 }
+
+test "a purchase tells you the true step, and changes no other notebook" (seed: Int) {
+  deal = Deal(seed)
+  seller = each(Seat.ada, :boris, :cleo)
+  slot = deal.slots[Int(seller)]
+  var game = Game(deal), notebooks = copy game.notebooks
+  sale = Sale { buyer: :you, seller, slot, price: 5 }
+  expect game.buy(seller) == Purchase { sale, step: deal.rule.step(slot) }
+  expect game.buy(seller) fails AlreadyKnown {}
+
+  notebooks[0] = notebooks[0].knowing(slot, deal.rule.step(slot))
+  expect game.notebooks == notebooks and game.bystander == Notebook()
+  expect game.sales == [sale]
+}

@@ -71,6 +71,47 @@ test "pestering spoils a swap that would have been taken" with scenarios {
   ])
 }
 
+test "a step that you buy is whispered, and your notes use it" with scenarios {
+  expect_lines("buy ada\nnotes\nquit\n", [
+    `You pay Ada 5 min. Ada whispers the add: "Add 10."`,
+    "Your move: swap YOURS THEIRS, buy NAME, Enter to wait, notes or help.",
+    "60 rules fit your steps and the calls so far.",
+    "  add   10",
+  ])
+}
+
+test "each purchase costs more, and a refusal doesn't count as one" with scenarios {
+  expect_lines("buy ada\nbuy ada\nbuy dave\nbuy you\nbuy\nBUY Boris\nbuy cleo\nnotes\nsit\n", [
+    `You pay Ada 5 min. Ada whispers the add: "Add 10."`,
+    "You already know Ada's step.",
+    "Buy from Ada, Boris or Cleo.",
+    "Buy from Ada, Boris or Cleo.",
+    "Buy from Ada, Boris or Cleo.",
+    `You pay Boris 10 min. Boris whispers the flip: "If it ends in 6, reverse its digits."`,
+    `You pay Cleo 15 min. Cleo whispers the skip: "Skip multiples of 7."`,
+    "Just 1 rule fits your steps and the calls so far.",
+  ])
+}
+
+test "you can't buy while an offer waits, or buy what the calls have shown" with scenarios {
+  expect_lines("\n\n\nbuy boris\nno\n\nno\nbuy ada\nbuy boris\nsit\n", [
+    "Boris offers you 41 for your 82. Yes, no or notes?",
+    "Please answer the offer first.",
+    "You keep 82.",
+    "4:20  Now serving 92. Nobody stirs.",
+    "You already know Ada's step.",
+    `You pay Boris 5 min. Boris whispers the flip: "If it ends in 6, reverse its digits."`,
+  ])
+}
+
+test "the welcome and the help give the prices" with scenarios {
+  expect_lines("help\nquit\n", [
+    "To learn a visitor's step, type buy NAME. Your first purchase adds 5 minutes to",
+    "your total, your second 10 and your third 15. Those come off the seller's total,",
+    "  buy ada     buy a visitor's step, for 5 min, then 10, then 15",
+  ])
+}
+
 // Types ahead, so that any kind of line may meet either prompt. Half are swaps of dealt tickets.
 fn random_input(deal: Deal, seed: Int) -> Text {
   var rng = random.new(seed), input = ""

@@ -1,5 +1,5 @@
-// The rules that someone still thinks possible. Only facts cross a rule out: the step that they
-// were told, and the clerk's calls. Offers never do, since an offer can be a bluff.
+// The rules that someone still thinks possible. Only facts cross a rule out: the steps that they
+// were told or bought, and the clerk's calls. Offers never do, since an offer can be a bluff.
 import ./rule { History, Number, Rule, Slot, Step, all_rules, calls_per_day }
 
 pub type Notebook { pub readonly candidates: List<Rule> }
@@ -43,6 +43,12 @@ pub fn Notebook.possible_steps(self, slot: Slot) -> List<Step> {
   steps
 }
 
+// Returns the slot's step, if just one possibility is left for it.
+pub fn Notebook.settled_step(self, slot: Slot) -> Step? {
+  [step] = @possible_steps(slot) else return none
+  step
+}
+
 pub spec fn explains(rule: Rule, shown: History) -> Bool {
   every call in 1..shown.size { rule.next(shown[..call]) == shown[call] }
 }
@@ -57,18 +63,29 @@ pub spec fn calling(rules: [Rule], shown: [Number], called: Number) -> [Rule] {
   rules.filter(rule => 1 <= shown.size <= calls_per_day and rule.next(shown) == called)
 }
 
-// The rules that have this step.
-pub spec fn having(rules: [Rule], slot: Slot, step: Step) -> [Rule] {
-  rules.filter(rule => rule.step(slot) == step)
+// Says that two rules have the same step in each of these slots.
+pub spec fn agree(a: Rule, b: Rule, slots: [Slot]) -> Bool {
+  every slot in slots { a.step(slot) == b.step(slot) }
+}
+
+// The rules that have the true step in each slot that's known.
+pub spec fn having(rules: [Rule], known: [Slot], truth: Rule) -> [Rule] {
+  rules.filter(rule => agree(rule, truth, known))
 }
 
 // It doesn't matter whether a step is learned before a call or after it.
-pub proof fn either_order(rules: [Rule], slot: Slot, step: Step, shown: History, called: Number) {
-  claim calling(having(rules, slot, step), shown, called)
-    == having(calling(rules, shown, called), slot, step)
+pub proof fn either_order(
+  rules: [Rule],
+  known: [Slot],
+  truth: Rule,
+  shown: History,
+  called: Number,
+) {
+  claim calling(having(rules, known, truth), shown, called)
+    == having(calling(rules, shown, called), known, truth)
 
   if rules.size > 0 {
-    either_order(rules[..rules.size - 1], slot, step, shown, called)
+    either_order(rules[..rules.size - 1], known, truth, shown, called)
   }
 }
 

@@ -12,6 +12,7 @@ test "a step and a call narrow down the other steps" {
   expect notebook.possible_steps(:add) == [:add(7)]
   expect notebook.possible_steps(:flip) == [:flip(3)]
   expect notebook.possible_steps(:skip) == [:skip(5), :skip(6), :skip(7), :skip(9)]
+  expect notebook.settled_step(:flip) == :flip(3) and notebook.settled_step(:skip) is none
 }
 
 test "just the rules that fit the step and the calls are left" (

@@ -4,6 +4,7 @@ import ./forecast { Forecast }
 import ./game { Game, look_alike }
 import ./notebook { Notebook }
 import ./rule { Number, Scale, Slot }
+import ./sales { purchases }
 import ./screen { digits, indented, name }
 import ./tickets { Seat }
 
@@ -15,8 +16,9 @@ pub fn page(game: Game) -> Text {
   notebook = game.your_notebook()
   count = notebook.candidates.size
   fitting = if count == 1 { "Just 1 rule fits" } else { "{count.with_commas()} rules fit" }
+  steps = if purchases(:you, game.sales).is_empty() { "step" } else { "steps" }
   """
-    {fitting} your step and the calls so far.
+    {fitting} your {steps} and the calls so far.
     {Slot.all.map(slot => "  {slot.name.pad_end(4)}  {possibilities(notebook, slot)}").join("\n")}
     The next call: {likely_calls(notebook, game.clerk.shown)}
     Each ticket's average wait in minutes, as you see it / as a bystander would:
@@ -24,7 +26,7 @@ pub fn page(game: Game) -> Text {
     """
 }
 
-// Your notes never depend on a step that you weren't told.
+// Your notes never depend on a step that you weren't told and haven't bought.
 pub proof fn notes_keep_secrets(a: Game, b: Game) {
   require look_alike(a, b, :you), not a.clerk.is_closed()
   claim page(a) == page(b)

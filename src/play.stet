@@ -113,6 +113,15 @@ fn Player.make_offers(edit self, edit game: Game) {
         Console.print(talk.exchange(exchange))
         if exchange.verdict is :accepts { @look_at(game) }
       }
+      :buy(none) => Console.print("Buy from Ada, Boris or Cleo.")
+      :buy(some(seller)) => {
+        purchase = game.buy(seller) catch _ {
+          Console.print(talk.already_known(seller))
+          continue
+        }
+
+        Console.print(talk.purchase(purchase))
+      }
       :wait | :sit => return
       else => Console.print("There's no offer to answer.")
     }

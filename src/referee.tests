@@ -66,7 +66,7 @@ fn Referee.follow_line(edit self) {
     }
     [_, "Now", "serving", called, ..] => @hear_call(line, number(called))
     ["Your", "move:", ..] => {
-      expect line == "Your move: swap YOURS THEIRS, Enter to wait, notes or help."
+      expect line == "Your move: swap YOURS THEIRS, buy NAME, Enter to wait, notes or help."
       expect @asked is none
       @take_input()
     }

@@ -2,6 +2,7 @@
 import unicode
 import ./game { Game, look_alike }
 import ./rule { Number, Rule, Slot, calls_per_day }
+import ./sales { your_prices }
 import ./score
 import ./tickets { Holders, Seat }
 import ./waiting { hopeless_minutes, minutes_per_call }
@@ -44,6 +45,10 @@ pub fn welcome(game: Game) -> Text {
     Each ticket costs its holder the minutes until it's called, or {hopeless_minutes} if it never
     is. Everyone starts with two that will be called and three that won't, at the
     same total cost. Swap your way to the lowest total.
+
+    To learn a visitor's step, type buy NAME. Your first purchase adds {your_prices[0]} minutes to
+    your total, your second {your_prices[1]} and your third {your_prices[2]}. Those come off the seller's total,
+    and the seller may then try to buy a step too.
 
     Each of you is told one step. The doorman whispers yours, the {game.slots[Int(Seat.you)].name}:
       "{game.your_step.describe()}"
@@ -91,7 +96,7 @@ pub fn board(game: Game) -> Text {
     """
 }
 
-// None of those depends on a step that you weren't told.
+// None of those depends on a step that you weren't told and haven't bought.
 pub proof fn screens_keep_secrets(a: Game, b: Game) {
   require look_alike(a, b, :you)
   claim welcome(a) == welcome(b)

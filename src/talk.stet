@@ -1,9 +1,9 @@
-// What's said when offers are made and answered.
-import ./game { Exchange }
+// What's said when offers are made and answered, and when steps are sold.
+import ./game { Exchange, Purchase }
 import ./screen { digits, name }
-import ./tickets { BadOffer, Offer }
+import ./tickets { BadOffer, Offer, Seat }
 
-pub const your_move = "Your move: swap YOURS THEIRS, Enter to wait, notes or help."
+pub const your_move = "Your move: swap YOURS THEIRS, buy NAME, Enter to wait, notes or help."
 
 pub fn question(offer: Offer) -> Text {
   "{name(offer.from)} offers you {digits(offer.given)} for your {digits(offer.wanted)}. Yes, no or notes?"
@@ -38,3 +38,11 @@ pub fn objection(problem: BadOffer) -> Text {
     :already_called(number) => "{digits(number)} has already been called."
   }
 }
+
+pub fn purchase(purchase: Purchase) -> Text {
+  Purchase { sale, step } = purchase
+  seller = name(sale.seller)
+  "You pay {seller} {sale.price} min. {seller} whispers the {sale.slot.name}: \"{step.describe()}\""
+}
+
+pub fn already_known(seller: Seat) -> Text { "You already know {name(seller)}'s step." }

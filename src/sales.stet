@@ -1,0 +1,17 @@
+// The sales of steps. Everyone hears who bought which kind of step, so a sale doesn't hold the
+// step.
+import ./rule { Slot }
+import ./tickets { Seat }
+
+// A step's price in minutes.
+pub type Price = Int where 5 <= it <= 15
+
+// `slot` is the one whose step the seller was told.
+pub data Sale { buyer: Seat, seller: Seat, slot: Slot, price: Price }
+
+// What your first, second and third purchases cost.
+pub const your_prices: [Price; 3] = [5, 10, 15]
+
+pub fn purchases(buyer: Seat, sales: [Sale]) -> List<Sale> {
+  sales.filter(sale => sale.buyer == buyer)
+}
