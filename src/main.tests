@@ -30,6 +30,7 @@ test "a good swap wins the game" with scenarios {
     "  You    jump   04 71 75 82 93",
     "5:00  Now serving 93. That's yours!",
     "The shutter comes down on game 1. The rule was:",
+    "         total wait  saved by swaps  tickets (minutes)",
     "  You       305 min          30 min  71 (10) 82 (55) 93 (60) 04 (90) 75 (90)",
     "  Ada       365 min         -30 min  61 (5)  17 (90) 55 (90) 91 (90) 97 (90)",
     "You win!",
@@ -90,6 +91,12 @@ test "each purchase costs more, and a refusal doesn't count as one" with scenari
     `You pay Boris 10 min. Boris whispers the flip: "If it ends in 6, reverse its digits."`,
     `You pay Cleo 15 min. Cleo whispers the skip: "Skip multiples of 7."`,
     "Just 1 rule fits your steps and the calls so far.",
+    "         total wait  saved by swaps  paid for steps  tickets (minutes)",
+    "  Cleo      320 min           0 min         -15 min  12 (30) 22 (35) 15 (90) 40 (90) 57 (90)",
+    "  Boris     325 min           0 min         -10 min  81 (15) 72 (50) 41 (90) 53 (90) 68 (90)",
+    "  Ada       330 min           0 min          -5 min  61 (5)  93 (60) 17 (90) 55 (90) 97 (90)",
+    "  You       365 min           0 min          30 min  71 (10) 82 (55) 04 (90) 75 (90) 91 (90)",
+    "Cleo wins.",
   ])
 }
 

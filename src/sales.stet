@@ -15,3 +15,12 @@ pub const your_prices: [Price; 3] = [5, 10, 15]
 pub fn purchases(buyer: Seat, sales: [Sale]) -> List<Sale> {
   sales.filter(sale => sale.buyer == buyer)
 }
+
+// The minutes that the seat paid for steps, less those that it received.
+pub fn net_paid(seat: Seat, sales: [Sale]) -> Int {
+  sales.sum(sale => {
+    paid = if sale.buyer == seat { sale.price } else { 0 }
+    received = if sale.seller == seat { sale.price } else { 0 }
+    paid - received
+  })
+}

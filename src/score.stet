@@ -1,30 +1,44 @@
 // Who waited how long, and who won.
 import ./rule { History }
+import ./sales { Sale, net_paid }
 import ./tickets { Holders, Seat, Tickets }
 import ./waiting
 
-pub fn total(seat: Seat, holders: Holders, day: History) -> Int {
-  claim result == true_total(seat, holders, day)
+pub fn total(seat: Seat, holders: Holders, sales: [Sale], day: History) -> Int {
+  claim result == true_total(seat, holders, sales, day)
+  claim never panics
+
+  ticket_waits(seat, holders, day) + net_paid(seat, sales)
+}
+
+pub fn ticket_waits(seat: Seat, holders: Holders, day: History) -> Int {
+  claim result == true_waits(seat, holders, day)
   claim never panics
 
   waiting.total(Tickets(holders).hand(seat), day)
 }
 
-pub fn winners(holders: Holders, day: History) -> List<Seat> {
-  // You win if nobody waited less than you, so equal totals share the win.
+pub fn winners(holders: Holders, sales: [Sale], day: History) -> List<Seat> {
+  // You win if nobody's total is less than yours, so equal totals share the win.
   claim every seat: Seat {
     result.has(seat) == every other: Seat {
-      true_total(seat, holders, day) <= true_total(other, holders, day)
+      true_total(seat, holders, sales, day) <= true_total(other, holders, sales, day)
     }
   }
 
-  Seat.all.filter(
-    seat => Seat.all.all(other => total(seat, holders, day) <= total(other, holders, day))
-  )
+  Seat.all.filter(seat => {
+    Seat.all.all(other => total(seat, holders, sales, day) <= total(other, holders, sales, day))
+  })
+}
+
+spec fn true_total(seat: Seat, holders: Holders, sales: [Sale], day: History) -> Int {
+  true_waits(seat, holders, day)
+    + sales.filter(sale => sale.buyer == seat).sum(sale => sale.price)
+    - sales.filter(sale => sale.seller == seat).sum(sale => sale.price)
 }
 
 // Counts the wait of each number that the seat holds once, and no other.
-spec fn true_total(seat: Seat, holders: Holders, day: History) -> Int {
+spec fn true_waits(seat: Seat, holders: Holders, day: History) -> Int {
   range_list(0, 100)
     .filter(number => holders[number] == seat)
     .sum(number => waiting.minutes(number, day))
@@ -37,9 +51,17 @@ test "the lowest total wins, and equal totals share the win" {
     holders[ticket] = seat
   }
 
-  expect Seat.all.map(seat => total(seat, holders, day)) == [15, 15, 90, 90]
-  expect winners(holders, day) == [:you, :ada]
+  expect Seat.all.map(seat => total(seat, holders, [], day)) == [15, 15, 90, 90]
+  expect winners(holders, [], day) == [:you, :ada]
+
+  sales = [
+    Sale { buyer: :you, seller: :ada, slot: :add, price: 5 },
+    Sale { buyer: :you, seller: :cleo, slot: :skip, price: 10 },
+    Sale { buyer: :cleo, seller: :boris, slot: :flip, price: 5 },
+  ]
+  expect Seat.all.map(seat => total(seat, holders, sales, day)) == [30, 10, 85, 85]
+  expect winners(holders, sales, day) == [:ada]
 
   holders[7] = :cleo
-  expect winners(holders, day) == [:you]
+  expect winners(holders, [], day) == [:you]
 }

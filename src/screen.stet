@@ -2,7 +2,7 @@
 import unicode
 import ./game { Game, look_alike }
 import ./rule { Number, Rule, Slot, calls_per_day }
-import ./sales { your_prices }
+import ./sales { net_paid, your_prices }
 import ./score
 import ./tickets { Holders, Seat }
 import ./waiting { hopeless_minutes, minutes_per_call }
@@ -144,24 +144,26 @@ fn change(before: Number, after: Number) -> Text {
 
 fn scores(game: Game, dealt: Holders) -> Text {
   day = game.clerk.shown
-  totals = Seat.all.map(seat => score.total(seat, game.tickets.holders, day))
-  var rows: List<List<Text>> = [["", "total wait", "saved by swaps", "tickets (minutes)"]]
+  holders = game.tickets.holders
+  totals = Seat.all.map(seat => score.total(seat, holders, game.sales, day))
+  var headings: List<Text> = ["total wait", "saved by swaps"]
+  if not game.sales.is_empty() { headings.push("paid for steps") }
+
+  var rows: List<List<Text>> = [[""] + headings + ["tickets (minutes)"]]
   for seat in Seat.all.sorted_by(seat => totals[Int(seat)]) {
-    saved = score.total(seat, dealt, day) - totals[Int(seat)]
+    saved = score.ticket_waits(seat, dealt, day) - score.ticket_waits(seat, holders, day)
+    var row: List<Text> = [name(seat), "{totals[Int(seat)]} min", "{saved} min"]
+    if not game.sales.is_empty() { row.push("{net_paid(seat, game.sales)} min") }
+
     hand = game.tickets.hand(seat).sorted_by(ticket => waiting.minutes(ticket, day))
-    rows.push([
-      name(seat),
-      "{totals[Int(seat)]} min",
-      "{saved} min",
-      hand
-        .map(ticket => "{digits(ticket)} ({waiting.minutes(ticket, day)})".pad_end(7))
-        .join(" ")
-        .trim_end(),
-    ])
+    waits = hand.map(ticket => "{digits(ticket)} ({waiting.minutes(ticket, day)})".pad_end(7))
+    row.push(waits.join(" ").trim_end())
+    rows.push(row)
   }
 
-  winners = score.winners(game.tickets.holders, day)
-  "{indented(unicode.format_table(rows, [:left, :right, :right]))}\n\n{outcome(winners)}"
+  alignments = [unicode.Align.left] + headings.map(_ => unicode.Align.right)
+  winners = score.winners(holders, game.sales, day)
+  "{indented(unicode.format_table(rows, alignments))}\n\n{outcome(winners)}"
 }
 
 fn outcome(winners: [Seat]) -> Text {
