@@ -2,7 +2,7 @@
 import unicode
 import ./game { Game, look_alike }
 import ./rule { Number, Rule, Slot, calls_per_day }
-import ./sales { net_paid, your_prices }
+import ./sales { Sale, net_paid, purchases, your_prices }
 import ./score
 import ./tickets { Holders, Seat }
 import ./waiting { hopeless_minutes, minutes_per_call }
@@ -92,8 +92,22 @@ pub fn board(game: Game) -> Text {
 
     {indented(unicode.format_table(rows, []))}
       Board: {shown.map(number => digits(number)).join(" > ")}  ({left} left)
-      Your step: {game.your_step.describe()}
+    {indented((known_steps(game) + game.sales.map(sale => receipt(sale))).join("\n"))}
     """
+}
+
+fn known_steps(game: Game) -> List<Text> {
+  bought = purchases(:you, game.sales).map(sale => {
+    step = game.your_notebook().settled_step(sale.slot) else panic("you bought this step")
+    "{name(sale.seller)}'s step: {step.describe()}"
+  })
+
+  ["Your step: {game.your_step.describe()}"] + bought
+}
+
+fn receipt(sale: Sale) -> Text {
+  seller = if sale.seller is :you { "you" } else { name(sale.seller) }
+  "{name(sale.buyer)} bought the {sale.slot.name} from {seller} for {sale.price} min."
 }
 
 // None of those depends on a step that you weren't told and haven't bought.

@@ -26,6 +26,20 @@ test "the board shows every ticket, and the calls so far" {
     """
 }
 
+test "the board shows the steps that you bought under yours, and then the sales" {
+  var game = after_calls(1)
+  _ = game.buy(:cleo)
+  _ = game.buy(:boris)
+  expect board(game).ends_with("""
+      Board: 51 > 61  (11 calls left)
+      Your step: If it starts with 3, halve it.
+      Cleo's step: Skip multiples of 7.
+      Boris's step: If it ends in 6, reverse its digits.
+      You bought the skip from Cleo for 5 min.
+      You bought the flip from Boris for 10 min.
+    """)
+}
+
 type CallsMade = Int where 0 <= it <= 12
 
 test "any board has each ticket with its holder, waiting or served" (seed: Int, calls: CallsMade) {
