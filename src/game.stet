@@ -6,7 +6,7 @@ import ./notebook {
   Notebook, agree, calling, either_order, explaining, explaining_one_more, explains, having,
 }
 import ./rule { Number, Rule, Slot, Step, all_rules }
-import ./sales { Sale, purchases, your_prices }
+import ./sales { Sale, purchases, visitors_price, your_prices }
 import ./tickets { Offer, Seat, Tickets, can_offer, is_about, is_between_owners, is_swapped }
 import ./visitor { Heard, Room, Verdict }
 
@@ -22,6 +22,8 @@ pub unique type Game {
   pub readonly bystander: Notebook,
   heard: List<Heard> = [],
   pub readonly sales: List<Sale> = [],
+  pub readonly bid: Sale? = none,     // A visitor's offer for your step, until you answer it.
+  will_shop: [Bool; 4] = [false; 4],  // Which seats have sold to you since their last turn.
 }
   // The rule is fixed before play.
   claim every method { @clerk.secret() == (old @clerk).secret() }
@@ -107,6 +109,8 @@ pub data Purchase { sale: Sale, step: Step }
 // Your notes leave just one possibility for the step that you tried to buy.
 pub type AlreadyKnown {}
 
+pub type Shopping = nothing | asked_you(Sale) | bought(Sale)
+
 pub fn Game.new(deal: Deal) -> Game {
   claim result.clerk.secret() == deal.rule and result.tickets.holders == deal.holders
   claim result.clerk.shown == [deal.yesterday] and result.slots == deal.slots
@@ -138,7 +142,7 @@ pub fn Game.turn_order(self) -> List<Seat> {
 }
 
 pub fn Game.call(edit self) -> Number {
-  require not @clerk.is_closed(), @tickets.pending is none
+  require not @clerk.is_closed(), @tickets.pending is none, @bid is none
   claim @tickets == old @tickets and @heard == old @heard
   claim @clerk.shown == (old @clerk).shown + [result]
 
@@ -167,7 +171,7 @@ pub fn Game.call(edit self) -> Number {
 
 // Makes your offer to whoever holds `wanted`, who answers at once.
 pub fn Game.offer(edit self, given: Number, wanted: Number) -> Exchange {
-  require @tickets.pending is none
+  require @tickets.pending is none, @bid is none
   claim never panics
   claim @tickets.pending is none
   claim succeeds == can_offer(:you, given, wanted, (old @tickets).holders, @clerk.shown)
@@ -183,7 +187,7 @@ pub fn Game.offer(edit self, given: Number, wanted: Number) -> Exchange {
 
 // Lets a visitor make one offer, if it has one. An offer to you waits for `answer`.
 pub fn Game.visitor_turn(edit self, seat: Seat) -> Turn {
-  require seat != :you, @tickets.pending is none
+  require seat != :you, @tickets.pending is none, @bid is none
   claim never panics
   claim (result is :passed) == ((old self).wish_of(seat) is none)
   claim match result {
@@ -231,13 +235,39 @@ pub fn Game.answer(edit self, accepts: Bool) {
 
 // Buys you the step that a visitor was told. A visitor always sells.
 pub fn Game.buy(edit self, seller: Seat) -> Purchase {
-  require seller != :you, @tickets.pending is none
+  require seller != :you, @tickets.pending is none, @bid is none
 
   slot = @slots[Int(seller)]
   if @your_notebook().settled_step(slot) is not none { fail AlreadyKnown {} }
 
   sale = Sale { buyer: :you, seller, slot, price: your_prices[purchases(:you, @sales).size] }
+  @will_shop[Int(seller)] = true
   Purchase { sale, step: @sell(sale) }
+}
+
+// Gives a visitor who has sold to you its one try at buying a step. A bid for yours waits for
+// `answer_bid`, and another visitor always sells.
+pub fn Game.shop(edit self, seat: Seat) -> Shopping {
+  require seat != :you, @tickets.pending is none, @bid is none
+
+  wish = @step_wish_of(seat)
+  @will_shop[Int(seat)] = false
+  sale = wish else return :nothing
+  if sale.seller is :you {
+    @bid = sale
+    return :asked_you(sale)
+  }
+
+  _ = @sell(sale)
+  :bought(sale)
+}
+
+// Gives your answer to the bid that's waiting.
+pub fn Game.answer_bid(edit self, accepts: Bool) {
+  require @bid is not none
+
+  sale = @bid.take() else panic("a bid is waiting")
+  if accepts { _ = @sell(sale) }
 }
 
 // Records an agreed sale. The seller reads the step from their own notebook, and the buyer notes
@@ -283,6 +313,12 @@ fn Game.wish_of(self, seat: Seat) -> Offer? {
   visitor.choose_offer(seat, @notebooks[Int(seat)], @room())
 }
 
+fn Game.step_wish_of(self, buyer: Seat) -> Sale? {
+  if not @will_shop[Int(buyer)] { return none }
+  seller = try visitor.choose_seller(@notebooks[Int(buyer)], @slots)
+  Sale { buyer, seller, slot: @slots[Int(seller)], price: visitors_price }
+}
+
 fn Game.verdict_on(self, offer: Offer) -> Verdict {
   // A visitor never accepts a loss by its own notebook, which knows more than the bystander's.
   claim if result is :accepts {
@@ -310,6 +346,7 @@ pub spec fn look_alike(a: Game, b: Game, seat: Seat) -> Bool {
     and a.heard == b.heard
     and a.slots == b.slots
     and a.sales == b.sales
+    and a.will_shop == b.will_shop
     and agree(a.clerk.secret(), b.clerk.secret(), known_slots(seat, a.slots, a.sales))
 }
 
@@ -317,6 +354,7 @@ pub spec fn look_alike(a: Game, b: Game, seat: Seat) -> Bool {
 pub proof fn visitors_cannot_peek(a: Game, b: Game, seat: Seat, offer: Offer) {
   require look_alike(a, b, seat)
   claim a.wish_of(seat) == b.wish_of(seat)
+  claim a.step_wish_of(seat) == b.step_wish_of(seat)
   claim if offer.to == seat { a.verdict_on(offer) == b.verdict_on(offer) }
   claim a.turn_order() == b.turn_order()
 }

@@ -152,3 +152,17 @@ test "a purchase tells you the true step, and changes no other notebook" (seed: 
   expect game.notebooks == notebooks and game.bystander == Notebook()
   expect game.sales == [sale]
 }
+
+test "a refused bid changes nothing, and isn't made again" {
+  var game = Game(Deal(1))
+  expect game.shop(:ada) == :nothing
+
+  sale = game.buy(:ada).sale
+  notebooks = copy game.notebooks
+  expect game.shop(:boris) == :nothing
+  expect game.shop(:ada) == :asked_you(Sale { buyer: :ada, seller: :you, slot: :jump, price: 5 })
+
+  game.answer_bid(false)
+  expect game.shop(:ada) == :nothing
+  expect game.sales == [sale] and game.notebooks == notebooks and game.heard.is_empty()
+}

@@ -8,10 +8,10 @@ import ./tickets { Seat, Tickets }
 
 fn with_tool(scene: fn()) { scenarios.run(main, autostart: false, scene) }
 
-// Plays game 1, and expects these lines in this order, with any others between them.
-fn expect_lines(input: Str, expected: [Str]) {
+// Plays a game, and expects these lines in this order, with any others between them.
+fn expect_lines(input: Str, expected: [Str], seed: Int = 1) {
   with_tool(() => {
-    result = run_command("--seed 1", input: input)
+    result = run_command("--seed {seed}", input: input)
     expect result.exit_code == 0 and result.stderr == ""
     expect result.stdout.ends_with("\n")
 
@@ -25,13 +25,15 @@ fn expect_lines(input: Str, expected: [Str]) {
 }
 
 test "a good swap wins the game" with scenarios {
-  expect_lines("swap 91 93\nsit\n", [
+  expect_lines(each("swap 91 93\nsit\n", "swap 91 93\n"), [
     `You offer Ada 91 for 93. Ada: "Deal!"`,
     "  You    jump   04 71 75 82 93",
     "5:00  Now serving 93. That's yours!",
     "The shutter comes down on game 1. The rule was:",
     "         total wait  saved by swaps  tickets (minutes)",
     "  You       305 min          30 min  71 (10) 82 (55) 93 (60) 04 (90) 75 (90)",
+    "  Boris     335 min           0 min  81 (15) 72 (50) 41 (90) 53 (90) 68 (90)",
+    "  Cleo      335 min           0 min  12 (30) 22 (35) 15 (90) 40 (90) 57 (90)",
     "  Ada       365 min         -30 min  61 (5)  17 (90) 55 (90) 91 (90) 97 (90)",
     "You win!",
   ])
@@ -73,11 +75,20 @@ test "pestering spoils a swap that would have been taken" with scenarios {
 }
 
 test "a step that you buy is whispered, and your notes use it" with scenarios {
-  expect_lines("buy ada\nnotes\nquit\n", [
+  expect_lines("buy ada\nnotes\nsit\n", [
     `You pay Ada 5 min. Ada whispers the add: "Add 10."`,
     "Your move: swap YOURS THEIRS, buy NAME, Enter to wait, notes or help.",
     "60 rules fit your steps and the calls so far.",
     "  add   10",
+    "4:05  Now serving 61. Ada goes up to the counter.",
+    "Ada offers you 5 min for your step. Yes, no or notes?",
+    "You keep your step.",
+    `Ada offers Boris 97 for 68. Boris: "Why so keen? No."`,
+    "  Ada       330 min           0 min          -5 min  61 (5)  93 (60) 17 (90) 55 (90) 97 (90)",
+    "  Boris     335 min           0 min           0 min  81 (15) 72 (50) 41 (90) 53 (90) 68 (90)",
+    "  Cleo      335 min           0 min           0 min  12 (30) 22 (35) 15 (90) 40 (90) 57 (90)",
+    "  You       340 min           0 min           5 min  71 (10) 82 (55) 04 (90) 75 (90) 91 (90)",
+    "Ada wins.",
   ])
 }
 
@@ -108,7 +119,82 @@ test "you can't buy while an offer waits, or buy what the calls have shown" with
     "4:20  Now serving 92. Nobody stirs.",
     "You already know Ada's step.",
     `You pay Boris 5 min. Boris whispers the flip: "If it ends in 6, reverse its digits."`,
+    "  Boris     330 min           0 min          -5 min  81 (15) 72 (50) 41 (90) 53 (90) 68 (90)",
+    "  Ada       335 min           0 min           0 min  61 (5)  93 (60) 17 (90) 55 (90) 97 (90)",
+    "  Cleo      335 min           0 min           0 min  12 (30) 22 (35) 15 (90) 40 (90) 57 (90)",
+    "  You       340 min           0 min           5 min  71 (10) 82 (55) 04 (90) 75 (90) 91 (90)",
   ])
+}
+
+test "a yes sells your step, and the buyer trades on it at once" with scenarios {
+  expect_lines("buy ada\n\nyes\nsit\n", [
+    "Ada offers you 5 min for your step. Yes, no or notes?",
+    "Ada pays you 5 min for the jump.",
+    `Ada offers Cleo 97 for 15. Cleo: "No, thank you."`,
+    "         total wait  saved by swaps  paid for steps  tickets (minutes)",
+    "  You       335 min           0 min           0 min  71 (10) 82 (55) 04 (90) 75 (90) 91 (90)",
+    "  Ada       335 min           0 min           0 min  61 (5)  93 (60) 17 (90) 55 (90) 97 (90)",
+    "  Boris     335 min           0 min           0 min  81 (15) 72 (50) 41 (90) 53 (90) 68 (90)",
+    "  Cleo      335 min           0 min           0 min  12 (30) 22 (35) 15 (90) 40 (90) 57 (90)",
+    "You, Ada, Boris and Cleo tie for the shortest wait.",
+  ])
+}
+
+test "nothing but a yes sells your step" with scenarios {
+  reply = each("no\n", "sit\n", "", "\n", "buy boris\n", "91 93\n", "yes please\n", "notes\n")
+  expect_lines("buy ada\n\n{reply}", [
+    "You keep your step.",
+    "  You       340 min           0 min           5 min  71 (10) 82 (55) 04 (90) 75 (90) 91 (90)",
+  ])
+}
+
+test "each visitor who sold to you shops once, in its turn" with scenarios {
+  input = "buy ada\nbuy boris\nbuy cleo\n\nyes\nno\nyes\nsit\n"
+  expect_lines(input, [
+    "4:05  Now serving 61. Ada goes up to the counter.",
+    "Boris offers you 5 min for your step. Yes, no or notes?",
+    "Boris pays you 5 min for the jump.",
+    `Boris offers Ada 41 for 17. Ada: "Deal!"`,
+    "Cleo offers you 5 min for your step. Yes, no or notes?",
+    "You keep your step.",
+    "Ada offers you 5 min for your step. Yes, no or notes?",
+    "Ada pays you 5 min for the jump.",
+    "  Boris bought the jump from you for 5 min.",
+    "4:10  Now serving 71. That's yours!",
+    "  Cleo      320 min           0 min         -15 min  12 (30) 22 (35) 15 (90) 40 (90) 57 (90)",
+    "  Boris     330 min           0 min          -5 min  81 (15) 72 (50) 17 (90) 53 (90) 68 (90)",
+    "  Ada       335 min           0 min           0 min  61 (5)  93 (60) 41 (90) 55 (90) 97 (90)",
+    "  You       355 min           0 min          20 min  71 (10) 82 (55) 04 (90) 75 (90) 91 (90)",
+  ])
+
+  with_tool(() => {
+    expect run_command("--seed 1", input: input).stdout.count("min for your step") == 3
+  })
+}
+
+test "a sale between visitors keeps the step from you, and sends nobody shopping" with scenarios {
+  expect_lines(
+    "buy ada\nsit\n",
+    expected: [
+      `You pay Ada 5 min. Ada whispers the flip: "If it ends in 6, reverse its digits."`,
+      "4:05  Now serving 51. That's yours!",
+      "Ada pays Boris 5 min for the jump.",
+      "  Cleo      260 min          75 min           0 min  75 (15) 87 (20) 70 (45) 03 (90) 37 (90)",
+      "  Boris     330 min           0 min          -5 min  11 (30) 46 (35) 02 (90) 53 (90) 74 (90)",
+      "  You       340 min           0 min           5 min  51 (5)  61 (60) 20 (90) 36 (90) 45 (90)",
+      "  Ada       410 min         -75 min           0 min  82 (50) 21 (90) 57 (90) 81 (90) 85 (90)",
+    ],
+    seed: 3,
+  )
+
+  with_tool(() => {
+    output = run_command("--seed 3", input: "buy ada\n\nboard\nsit\n").stdout
+    (day, closing) = output.cut_text("The shutter comes down")
+    jump = "If it starts with 2, double it."
+    expect day.contains("Ada bought the jump from Boris for 5 min.") and not day.contains(jump)
+    expect closing is some(text) and text.contains(jump)
+    expect day.count(" pays ") == 1 and not day.contains("for your step")
+  })
 }
 
 test "the welcome and the help give the prices" with scenarios {

@@ -6,7 +6,7 @@ import ./game { Game }
 import ./notes
 import ./screen
 import ./talk
-import ./tickets { Offer }
+import ./tickets { Seat }
 
 // You've quit before closing time.
 pub type Left {}
@@ -56,17 +56,19 @@ fn visitors_make_offers(edit game: Game, edit player: Player) {
 
   // The offer that's settled is the one that you were just asked about, and it gets your answer.
   claim before Game.answer(now, accepts) {
-    last Player.accepts(_, offer, _) returned said
+    last Player.accepts(_, question, _) returned said
       and said == accepts
-      and now.tickets.pending == offer
+      and now.tickets.pending is some(offer)
+      and question == talk.question(offer)
   }
 
   for seat in game.turn_order() {
+    visitor_shops(seat, edit game, edit player)
     match game.visitor_turn(seat) {
       :passed => {}
       :asked_visitor(exchange) => Console.print(talk.exchange(exchange))
       :asked_you(offer) => {
-        accepts = player.accepts(offer, game)
+        accepts = player.accepts(talk.question(offer), game)
         game.answer(accepts)
         Console.print(talk.your_answer(offer, accepts))
       }
@@ -74,12 +76,24 @@ fn visitors_make_offers(edit game: Game, edit player: Player) {
   }
 }
 
-fn Player.accepts(edit self, offer: Offer, game: Game) -> Bool {
+fn visitor_shops(seat: Seat, edit game: Game, edit player: Player) {
+  match game.shop(seat) {
+    :nothing => {}
+    :bought(sale) => Console.print(talk.payment(sale))
+    :asked_you(sale) => {
+      accepts = player.accepts(talk.bid(sale), game)
+      game.answer_bid(accepts)
+      Console.print(if accepts { talk.payment(sale) } else { "You keep your step." })
+    }
+  }
+}
+
+fn Player.accepts(edit self, question: Str, game: Game) -> Bool {
   claim if succeeds { result == last Player.ask returned :yes }
-  claim before Player.ask(_, prompt, _) { prompt == talk.question(offer) }
+  claim before Player.ask(_, prompt, _) { prompt == question }
 
   loop {
-    match @ask(talk.question(offer), game) {
+    match @ask(question, game) {
       :yes => return true
       :no | :sit => return false
       else => Console.print("Please answer the offer first.")

@@ -12,6 +12,8 @@ pub data Sale { buyer: Seat, seller: Seat, slot: Slot, price: Price }
 // What your first, second and third purchases cost.
 pub const your_prices: [Price; 3] = [5, 10, 15]
 
+pub const visitors_price: Price = 5
+
 pub fn purchases(buyer: Seat, sales: [Sale]) -> List<Sale> {
   sales.filter(sale => sale.buyer == buyer)
 }

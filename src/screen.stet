@@ -14,6 +14,11 @@ pub table name(seat: Seat) -> Str {
   :cleo  => "Cleo"
 }
 
+// The name as it's written in the middle of a sentence.
+pub fn object_name(seat: Seat) -> Str {
+  if seat is :you { "you" } else { name(seat) }
+}
+
 pub fn digits(number: Number) -> Text { number.zero_pad(2) }
 
 // The office opens at four, for one hour.
@@ -106,8 +111,7 @@ fn known_steps(game: Game) -> List<Text> {
 }
 
 fn receipt(sale: Sale) -> Text {
-  seller = if sale.seller is :you { "you" } else { name(sale.seller) }
-  "{name(sale.buyer)} bought the {sale.slot.name} from {seller} for {sale.price} min."
+  "{name(sale.buyer)} bought the {sale.slot.name} from {object_name(sale.seller)} for {sale.price} min."
 }
 
 // None of those depends on a step that you weren't told and haven't bought.

@@ -1,6 +1,7 @@
 // What's said when offers are made and answered, and when steps are sold.
 import ./game { Exchange, Purchase }
-import ./screen { digits, name }
+import ./sales { Sale }
+import ./screen { digits, name, object_name }
 import ./tickets { BadOffer, Offer, Seat }
 
 pub const your_move = "Your move: swap YOURS THEIRS, buy NAME, Enter to wait, notes or help."
@@ -46,3 +47,11 @@ pub fn purchase(purchase: Purchase) -> Text {
 }
 
 pub fn already_known(seller: Seat) -> Text { "You already know {name(seller)}'s step." }
+
+pub fn bid(sale: Sale) -> Text {
+  "{name(sale.buyer)} offers you {sale.price} min for your step. Yes, no or notes?"
+}
+
+pub fn payment(sale: Sale) -> Text {
+  "{name(sale.buyer)} pays {object_name(sale.seller)} {sale.price} min for the {sale.slot.name}."
+}

@@ -1,5 +1,5 @@
-// How a computer visitor makes and answers offers. Nothing here can reach the clerk, or anyone
-// else's notebook.
+// How a computer visitor makes and answers offers, and shops for a step. Nothing here can reach the
+// clerk, or anyone else's notebook.
 import ./forecast { Forecast, Saving, Wait }
 import ./notebook { Notebook }
 import ./rule { History, Number, Slot }
@@ -112,6 +112,14 @@ fn was_tried(offer: Offer, heard: [Heard]) -> Bool {
     pair = (earlier.offer.given, earlier.offer.wanted)
     pair == (offer.given, offer.wanted) or pair == (offer.wanted, offer.given)
   })
+}
+
+// Picks whoever was told the step with the most possibilities left, or the earlier step on a tie.
+// Returns none if every step is settled.
+pub fn choose_seller(notebook: Notebook, slots: [Slot; 4]) -> Seat? {
+  Seat.all
+    .filter(seat => notebook.settled_step(slots[Int(seat)]) is none)
+    .min_by(seat => (-notebook.possible_steps(slots[Int(seat)]).size, Int(slots[Int(seat)])))
 }
 
 // Answers an offer that was put to the visitor with this notebook. `room.heard` doesn't have it

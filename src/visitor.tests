@@ -90,3 +90,21 @@ test "a visitor leaves called tickets out of its offers" {
   expect in_room(hands, [], room => possible_offers(:cleo, room))
     == [Offer { from: :cleo, given: 18, to: :ada, wanted: 19 }]
 }
+
+test "a visitor shops for its most open step, and for nothing once all are settled" {
+  slots: [Slot; 4] = [:skip, :jump, :add, :flip]
+  expect choose_seller(Notebook(), slots) == :ada
+  expect choose_seller(Notebook().knowing(:jump, sample.step(:jump)), slots) == :cleo
+  expect choose_seller(unsure(), slots) == :you
+  expect choose_seller(sure(), slots) is none
+}
+
+test "of two steps that are equally open, a visitor wants the earlier, whoever was told it" {
+  // These calls rule out four flips. They're primes, so they rule out no skip.
+  var notebook = Notebook().knowing(:add, :add(6)).knowing(:jump, :jump(9, :halve))
+  for called in [17, 23, 29, 41] { notebook.hear([called - 6], called) }
+
+  expect Slot.all.map(slot => notebook.possible_steps(slot).size) == [1, 6, 1, 6]
+  expect choose_seller(notebook, [:skip, :jump, :add, :flip]) == :cleo
+  expect choose_seller(notebook, [:flip, :jump, :add, :skip]) == :you
+}
