@@ -74,15 +74,30 @@ test "a visitor never asks about the same two tickets twice in a game" {
   expect pairs.size > 3
 }
 
-// Makes each choice again from outside the game, with nothing but one step and what was said aloud.
-test "every offer and answer in a game follows from the visitor's own step" {
+// Makes each choice again from outside the game, with nothing but the steps that a player was told
+// or bought, and the offers that were made aloud.
+test "every offer and answer in a game follows from the steps that the visitor knows" {
   deal = Deal(each(1..=4))
-  var game = Game(deal), heard = List<Heard>(), bystander = Notebook()
+  var game = Game(deal), heard = List<Heard>(), bystander = Notebook(), sales = List<Sale>()
+  if each(false, true) {
+    for seller in [Seat.ada, :boris, :cleo] { sales.push(game.buy(seller).sale) }
+  }
+
   while not game.clerk.is_closed() {
     shown = copy game.clerk.shown
     calls_made = shown.size - 1
-    notebooks = deal.slots.map(slot => bystander.knowing(slot, deal.rule.step(slot)))
     for seat in game.turn_order() + [Seat.you] {
+      if seat != :you {
+        shopping = game.shop(seat)
+        if shopping is :asked_you(_) { game.answer_bid(true) }
+        if shopping is :asked_you(sale) | :bought(sale) { sales.push(sale) }
+      }
+
+      var notebooks = deal.slots.map(slot => bystander.knowing(slot, deal.rule.step(slot)))
+      for Sale { buyer, slot, .. } in sales {
+        notebooks[Int(buyer)] = notebooks[Int(buyer)].knowing(slot, deal.rule.step(slot))
+      }
+
       room = Room { shown, holders: game.tickets.holders, heard, slots: deal.slots, bystander }
 
       // You make the offer that a visitor in your place would.

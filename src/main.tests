@@ -223,6 +223,20 @@ fn random_input(deal: Deal, seed: Int) -> Text {
   input
 }
 
+// The same lines, with some attempts to buy among them. Sparse ones come later in the day.
+fn with_purchases(input: Str, seed: Int) -> Text {
+  var rng = random.new(seed), mixed = ""
+  frequency = if rng.chance(0.5) { 0.3 } else { 0.05 }
+  for line in input.lines() {
+    name = rng.choice(["Ada", "Boris", "Cleo", "Ada", "Boris", "Cleo", "You", ""])
+      else panic("there are names")
+    if rng.chance(frequency) { mixed.add("buy {name}\n") }
+    mixed.add("{line}\n")
+  }
+
+  mixed
+}
+
 fn play_for_referee(seed: Int, input: Str) {
   with_tool(() => {
     result = run_command("--seed={seed}", input: input)
@@ -234,6 +248,19 @@ fn play_for_referee(seed: Int, input: Str) {
 test "a referee agrees with every swap, call, total and winner" (seed: Int) with scenarios {
   set_time_limit(120s)
   play_for_referee(seed, random_input(Deal(seed), seed))
+}
+
+test "a referee agrees with every sale, and with each visitor's shopping" (seed: Int)
+    with scenarios {
+  set_time_limit(120s)
+  play_for_referee(seed, with_purchases(random_input(Deal(seed), seed), seed))
+}
+
+// Late in the day, a visitor may have nothing left to buy, or no turn in which to buy it.
+test "a referee agrees with purchases before any call" with scenarios {
+  set_time_limit(120s)
+  waiting = "no\nno\nno\nwait\n".repeat(each(0..12))
+  play_for_referee(each(1..=3), "{waiting}no\nno\nno\nbuy Cleo\nbuy Boris\nbuy Ada\nwait\nyes\n")
 }
 
 // Ties are commonest when you don't deal.

@@ -7,7 +7,8 @@ import ./deal { Deal }
 import ./game { Game }
 import ./notebook { Notebook }
 import ./notes
-import ./rule { Number }
+import ./rule { Number, Slot }
+import ./sales { Sale }
 import ./screen
 import ./tickets { Holders, Offer, Seat }
 
@@ -22,7 +23,11 @@ type Referee {
   asked: Offer? = none,
   holders: Holders,
   calls: List<Number> = [],
-  your_notebook: Notebook,
+  notebooks: List<Notebook>,
+  sales: List<Sale> = [],
+  sellers: List<Seat> = [],  // Who has sold to you since the last call.
+  due: List<Sale> = [],      // What visitors have yet to ask for before your move, in order.
+  is_bid_waiting: Bool = false,
 }
 
 pub fn check_game(seed: Int, input: Str, output: Str) {
@@ -32,7 +37,7 @@ pub fn check_game(seed: Int, input: Str, output: Str) {
     unread: stack(output),
     untyped: stack(input),
     holders: deal.holders,
-    your_notebook: Notebook().knowing(deal.slots[0], deal.rule.step(deal.slots[0])),
+    notebooks: deal.slots.map(slot => Notebook().knowing(slot, deal.rule.step(slot))),
   }
 
   referee.expect_text(screen.welcome(referee.stand_in()))
@@ -49,11 +54,28 @@ fn Referee.expect_text(edit self, text: Str) {
 }
 
 // A game that's the same as far as you know, but has the first rule in your notebook as its secret.
-// It has to show you just what the real one does.
-fn Referee.stand_in(self) -> Game {
-  var game = Game(Deal { ..@deal, rule: @your_notebook.candidates[0], holders: @holders })
+// It has to show you just what the real one does, apart from any sales that it's not given.
+fn Referee.stand_in(self, purchases: [Sale] = []) -> Game {
+  var game = Game(Deal { ..@deal, rule: @notebooks[0].candidates[0], holders: @holders })
+  for sale in purchases { expect game.buy(sale.seller).sale == sale }
   for called in @calls { expect game.call() == called }
   game
+}
+
+fn Referee.your_purchases(self) -> List<Sale> { @sales.filter(sale => sale.buyer == :you) }
+
+fn Referee.board(self) -> Text {
+  var board = screen.board(@stand_in())
+  for sale in @your_purchases() {
+    board.add("\n  {names[Int(sale.seller)]}'s step: {@deal.rule.step(sale.slot).describe()}")
+  }
+
+  for sale in @sales {
+    terms = "the {sale.slot.name} from {seller_name(sale)} for {sale.price} min"
+    board.add("\n  {names[Int(sale.buyer)]} bought {terms}.")
+  }
+
+  board
 }
 
 fn Referee.follow_line(edit self) {
@@ -62,13 +84,25 @@ fn Referee.follow_line(edit self) {
     [] => expect line == ""
     ["knows", ..] => {
       @unread.push(line)
-      @expect_text(screen.board(@stand_in()).trim_prefix("\n"))
+      @expect_text(@board().trim_prefix("\n"))
     }
     [_, "Now", "serving", called, ..] => @hear_call(line, number(called))
     ["Your", "move:", ..] => {
       expect line == "Your move: swap YOURS THEIRS, buy NAME, Enter to wait, notes or help."
-      expect @asked is none
+      expect @asked is none and @due.is_empty()
       @take_input()
+    }
+    [_, "offers", "you", _, "min", ..] => {
+      sale = @due.first() else panic("nobody has shopping to do")
+      expect line == "{names[Int(sale.buyer)]} offers you 5 min for your step. Yes, no or notes?"
+      expect sale.seller == :you and @asked is none
+      @is_bid_waiting = true
+      @take_input()
+    }
+    [_, "pays", ..] => {
+      sale = @due.remove(0)
+      expect sale.seller != :you and @asked is none
+      @hear_payment(line, sale)
     }
     [from, "offers", "you", given, "for", "your", wanted, ..] => {
       offer = @offer(seat_named(from), number(given), number(wanted), :you)
@@ -89,15 +123,18 @@ fn Referee.take_input(edit self) {
   typed = if @is_sitting { "sit" } else { @untyped.pop() else "sit" }
   @is_sitting = typed == "sit"
   @has_left = typed == "quit"
-  match (typed.words().list(), @asked is not none) {
-    (["board"], _) => @expect_text(screen.board(@stand_in()))
-    (["notes"], _) => @expect_text(notes.page(@stand_in()))
+  match (typed.words().list(), @asked is not none or @is_bid_waiting) {
+    (["board"], _) => @expect_text(@board())
+    (["notes"], _) => @expect_text(notes.page(@stand_in(@your_purchases())))
     (["help"], _) => @expect_text(command.help)
     (["quit"], _) => @expect_text("You walk out of the office.")
     (["dance"], _) => @expect_text("I didn't follow that. Tickets run from 00 to 99. Try help.")
+    (["yes" | "no" | "sit"], true) if @is_bid_waiting => @hear_your_answer_to_bid(typed == "yes")
     (["yes" | "no" | "sit"], true) => @hear_your_answer(typed == "yes")
     (_, true) => @expect_text("Please answer the offer first.")
     (["swap", given, wanted], false) => @hear_your_offer(number(given), number(wanted))
+    (["buy", name], false) if name is "Ada" | "Boris" | "Cleo" => @hear_purchase(seat_named(name))
+    (["buy", ..], false) => @expect_text("Buy from Ada, Boris or Cleo.")
     (["wait" | "sit"], false) => {}
     else => @expect_text("There's no offer to answer.")
   }
@@ -130,6 +167,9 @@ fn Referee.hear_exchange(edit self, line: Str, offer: Offer) {
 fn Referee.offer(self, from: Seat, given: Number, wanted: Number, to: Seat) -> Offer {
   expect from != to and @holders[given] == from and @holders[wanted] == to
   expect not @calls.has(given) and not @calls.has(wanted)
+
+  // A visitor shops before its own ticket offer, and so before those of the visitors after it.
+  expect @due.all(sale => @place_in_turn(sale.buyer) > @place_in_turn(from))
   Offer { from, given, to, wanted }
 }
 
@@ -146,11 +186,69 @@ fn Referee.hear_your_answer(edit self, accepts: Bool) {
   }
 }
 
+fn Referee.hear_purchase(edit self, seller: Seat) {
+  (name, slot) = (names[Int(seller)], @deal.slots[Int(seller)])
+  if @possibilities(:you, slot) == 1 {
+    @expect_text("You already know {name}'s step.")
+    return
+  }
+
+  price = 5 + 5 * @your_purchases().size
+  step = @deal.rule.step(slot).describe()
+  @expect_text("You pay {name} {price} min. {name} whispers the {slot.name}: \"{step}\"")
+  @record(Sale { buyer: :you, seller, slot, price })
+  @sellers.push(seller)
+}
+
+fn Referee.hear_your_answer_to_bid(edit self, accepts: Bool) {
+  line = @next_line()
+  sale = @due.remove(0)
+  @is_bid_waiting = false
+  if accepts { @hear_payment(line, sale) } else { expect line == "You keep your step." }
+}
+
+fn Referee.hear_payment(edit self, line: Str, sale: Sale) {
+  expect line == "{names[Int(sale.buyer)]} pays {seller_name(sale)} 5 min for the {sale.slot.name}."
+  @record(sale)
+}
+
+fn Referee.record(edit self, sale: Sale) {
+  edit notebook = @notebooks[Int(sale.buyer)]
+  notebook = notebook.knowing(sale.slot, @deal.rule.step(sale.slot))
+  @sales.push(sale)
+}
+
+fn Referee.possibilities(self, seat: Seat, slot: Slot) -> Int {
+  Set.of(@notebooks[Int(seat)].candidates.map(rule => rule.step(slot))).size
+}
+
+// Works out what each visitor who has just sold to you should ask for.
+fn Referee.plan_shopping(edit self) {
+  for buyer in @sellers.sorted_by(seat => @place_in_turn(seat)) {
+    var slot = Slot.add
+    for later in [Slot.flip, :jump, :skip] {
+      if @possibilities(buyer, later) > @possibilities(buyer, slot) { slot = later }
+    }
+
+    if @possibilities(buyer, slot) == 1 { continue }
+    seller = Seat.all[@deal.slots.find(slot) else panic("each step is told to someone")]
+    @due.push(Sale { buyer, seller, slot, price: 5 })
+  }
+
+  @sellers.clear()
+}
+
+fn Referee.place_in_turn(self, visitor: Seat) -> Int {
+  (Int(visitor) - 1 - @calls.size).floor_mod(3)
+}
+
 fn Referee.hear_call(edit self, line: Str, called: Number) {
-  expect @asked is none and not @calls.has(called)
+  expect @asked is none and @due.is_empty() and not @calls.has(called)
   expect called == @deal.rule.next([@deal.yesterday] + @calls)
-  @your_notebook.hear([@deal.yesterday] + @calls, called)
+  shown = [@deal.yesterday] + @calls
+  for edit notebook in @notebooks { notebook.hear(shown, called) }
   @calls.push(called)
+  @plan_shopping()
 
   reaction = match @holders[called] {
     none => "Nobody stirs."
@@ -181,7 +279,11 @@ fn Referee.check_closing(self, seed: Int) {
 
   ranked = Seat.all.sorted_by(seat => @total(seat))
   winners = ranked.filter(seat => @total(seat) == @total(ranked[0]))
-  expect lines.last_items(6) == ranked.map(seat => @score_line(seat)) + ["", verdict(winners)]
+  paid = if @sales.is_empty() { "" } else { " paid for steps" }
+  heading = "total wait saved by swaps{paid} tickets (minutes)"
+  expect lines.last_items(7)
+    == [heading] + ranked.map(seat => @score_line(seat)) + ["", verdict(winners)]
+  expect Seat.all.sum(seat => @total(seat)) == 1340
 }
 
 // A step that leaves the number alone shows a dot.
@@ -199,10 +301,23 @@ fn Referee.score_line(self, seat: Seat) -> Text {
   total = @total(seat)
   hand = held_by(seat, @holders).sorted_by(ticket => @wait(ticket))
   waits = hand.map(ticket => "{ticket.zero_pad(2)} ({@wait(ticket)})").join(" ")
-  "{names[Int(seat)]} {total} min {335 - total} min {waits}"
+  paid = if @sales.is_empty() { "" } else { " {@paid(seat)} min" }
+  "{names[Int(seat)]} {total} min {335 - total + @paid(seat)} min{paid} {waits}"
 }
 
-fn Referee.total(self, seat: Seat) -> Int { held_by(seat, @holders).sum(ticket => @wait(ticket)) }
+fn Referee.total(self, seat: Seat) -> Int {
+  held_by(seat, @holders).sum(ticket => @wait(ticket)) + @paid(seat)
+}
+
+fn Referee.paid(self, seat: Seat) -> Int {
+  var paid = [0; 4]
+  for sale in @sales {
+    paid[Int(sale.buyer)] += sale.price
+    paid[Int(sale.seller)] -= sale.price
+  }
+
+  paid[Int(seat)]
+}
 
 fn Referee.wait(self, ticket: Int) -> Int {
   if @calls.find_where(call => call == ticket) is some(at) { 5 * (at + 1) } else { 90 }
@@ -228,6 +343,10 @@ fn time_of(call: Int) -> Text {
 
 fn number(word: Str) -> Number {
   Number.of(word.trim_suffix(".").to_int() else panic("not a number")) else panic("not a ticket")
+}
+
+fn seller_name(sale: Sale) -> Text {
+  if sale.seller is :you { "you" } else { names[Int(sale.seller)] }
 }
 
 fn seat_named(name: Str) -> Seat {
