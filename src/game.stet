@@ -4,6 +4,7 @@ import ./deal { Deal }
 import ./forecast { Forecast }
 import ./notebook {
   Notebook, agree, calling, either_order, explaining, explaining_one_more, explains, having,
+  having_one_more,
 }
 import ./rule { Number, Rule, Slot, Step, all_rules }
 import ./sales { Sale, purchases, visitors_price, your_prices }
@@ -82,6 +83,9 @@ pub unique type Game {
     not @clerk.shown.has(offer.given) and not @clerk.shown.has(offer.wanted)
   }
 
+  // A bid is for the step that you were told.
+  claim if @bid is some(sale) { sale.seller == :you and sale.slot == @slots[Int(Seat.you)] }
+
   // No offer is forgotten.
   claim every method { (old @heard).is_prefix_of(@heard) }
 
@@ -118,6 +122,18 @@ pub fn Game.new(deal: Deal) -> Game {
 
   bystander = Notebook()
   proof filter_all(all_rules(), rule => explains(rule, [deal.yesterday]))
+  prove every seat: Seat {
+    slot = deal.slots[Int(seat)]
+    bystander.knowing(slot, deal.rule.step(slot)).candidates
+      == having(bystander.candidates, known_slots(seat, deal.slots, []), deal.rule)
+  } by {
+    filter_same(
+      bystander.candidates,
+      rule => rule.step(deal.slots[Int(seat)]) == deal.rule.step(deal.slots[Int(seat)]),
+      rule => agree(rule, deal.rule, known_slots(seat, deal.slots, [])),
+    )
+  }
+
   Game {
     clerk: Clerk(deal.rule, deal.yesterday),
     tickets: Tickets(deal.holders),
@@ -270,13 +286,28 @@ pub fn Game.answer_bid(edit self, accepts: Bool) {
   if accepts { _ = @sell(sale) }
 }
 
-// Records an agreed sale. The seller reads the step from their own notebook, and the buyer notes
-// it.
+// Makes an agreed sale. The seller reads the step from their own notebook, and the buyer notes it.
 fn Game.sell(edit self, sale: Sale) -> Step {
-  step =
-    @notebooks[Int(sale.seller)].settled_step(sale.slot) else panic("the seller was told this step")
+  proved require sale.slot == @slots[Int(sale.seller)]
+  claim result == @clerk.secret().step(sale.slot)
+  claim @sales == old @sales + [sale]
+
+  spec known = known_slots(sale.buyer, @slots, @sales)
+  step = @notebooks[Int(sale.seller)].settled_step(sale.slot) else panic("the seller was told it")
   @notebooks[Int(sale.buyer)] = @notebooks[Int(sale.buyer)].knowing(sale.slot, step)
   @sales.push(sale)
+
+  // The buyer knows one more slot, and nobody else does.
+  prove every seat: Seat {
+    known_slots(seat, @slots, @sales)
+      == if seat == sale.buyer {
+        known + [sale.slot]
+      } else {
+        known_slots(seat, @slots, old @sales)
+      }
+  }
+
+  proof having_one_more(@bystander.candidates, known, @clerk.secret(), sale.slot)
   step
 }
 
@@ -350,6 +381,19 @@ pub spec fn look_alike(a: Game, b: Game, seat: Seat) -> Bool {
     and agree(a.clerk.secret(), b.clerk.secret(), known_slots(seat, a.slots, a.sales))
 }
 
+// In two such games, the seat has the same notebook.
+pub proof fn notebooks_match(a: Game, b: Game, seat: Seat) {
+  require look_alike(a, b, seat)
+  claim identical(a.notebooks[Int(seat)], b.notebooks[Int(seat)])
+
+  known = known_slots(seat, a.slots, a.sales)
+  filter_same(
+    a.bystander.candidates,
+    rule => agree(rule, a.clerk.secret(), known),
+    rule => agree(rule, b.clerk.secret(), known),
+  )
+}
+
 // A visitor's offers and answers never depend on a step that it wasn't told and hasn't bought.
 pub proof fn visitors_cannot_peek(a: Game, b: Game, seat: Seat, offer: Offer) {
   require look_alike(a, b, seat)
@@ -357,4 +401,6 @@ pub proof fn visitors_cannot_peek(a: Game, b: Game, seat: Seat, offer: Offer) {
   claim a.step_wish_of(seat) == b.step_wish_of(seat)
   claim if offer.to == seat { a.verdict_on(offer) == b.verdict_on(offer) }
   claim a.turn_order() == b.turn_order()
+
+  notebooks_match(a, b, seat)
 }

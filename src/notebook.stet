@@ -37,6 +37,9 @@ pub fn Notebook.possible_steps(self, slot: Slot) -> List<Step> {
   }
 
   claim every rule in @candidates { result.has(rule.step(slot)) }
+  claim every later in 0..result.size {
+    every earlier in 0..later { result[earlier] != result[later] }
+  }
 
   var steps = List<Step>()
   for rule in @candidates { steps.push_unique(rule.step(slot)) }
@@ -45,6 +48,12 @@ pub fn Notebook.possible_steps(self, slot: Slot) -> List<Step> {
 
 // Returns the slot's step, if just one possibility is left for it.
 pub fn Notebook.settled_step(self, slot: Slot) -> Step? {
+  claim match result {
+    some(step) => @candidates.size > 0 and every rule in @candidates { rule.step(slot) == step }
+    none => @candidates.is_empty()
+      or any rule in @candidates { rule.step(slot) != @candidates[0].step(slot) }
+  }
+
   [step] = @possible_steps(slot) else return none
   step
 }
@@ -87,6 +96,19 @@ pub proof fn either_order(
   if rules.size > 0 {
     either_order(rules[..rules.size - 1], known, truth, shown, called)
   }
+}
+
+// Learning steps one at a time leaves the same list as checking them all at once.
+pub proof fn having_one_more(rules: [Rule], known: [Slot], truth: Rule, slot: Slot) {
+  claim having(rules, known + [slot], truth)
+    == having(rules, known, truth).filter(rule => rule.step(slot) == truth.step(slot))
+
+  prove every rule: Rule {
+    agree(rule, truth, known + [slot])
+      == (agree(rule, truth, known) and rule.step(slot) == truth.step(slot))
+  }
+
+  if rules.size > 0 { having_one_more(rules[..rules.size - 1], known, truth, slot) }
 }
 
 // Crossing rules out a call at a time leaves the same list as checking all the calls at once.

@@ -20,6 +20,8 @@ pub fn purchases(buyer: Seat, sales: [Sale]) -> List<Sale> {
 
 // The minutes that the seat paid for steps, less those that it received.
 pub fn net_paid(seat: Seat, sales: [Sale]) -> Int {
+  claim -15 * sales.size <= result <= 15 * sales.size
+
   sales.sum(sale => {
     paid = if sale.buyer == seat { sale.price } else { 0 }
     received = if sale.seller == seat { sale.price } else { 0 }

@@ -13,6 +13,7 @@ pub fn total(seat: Seat, holders: Holders, sales: [Sale], day: History) -> Int {
 
 pub fn ticket_waits(seat: Seat, holders: Holders, day: History) -> Int {
   claim result == true_waits(seat, holders, day)
+  claim 0 <= result <= 100 * 90
   claim never panics
 
   waiting.total(Tickets(holders).hand(seat), day)

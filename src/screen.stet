@@ -1,6 +1,6 @@
 // The words that describe the room. They show only what you're allowed to know.
 import unicode
-import ./game { Game, look_alike }
+import ./game { Game, look_alike, notebooks_match }
 import ./rule { Number, Rule, Slot, calls_per_day }
 import ./sales { Sale, net_paid, purchases, your_prices }
 import ./score
@@ -102,8 +102,9 @@ pub fn board(game: Game) -> Text {
 }
 
 fn known_steps(game: Game) -> List<Text> {
+  notebook = game.your_notebook()
   bought = purchases(:you, game.sales).map(sale => {
-    step = game.your_notebook().settled_step(sale.slot) else panic("you bought this step")
+    step = notebook.settled_step(sale.slot) else panic("you bought this step")
     "{name(sale.seller)}'s step: {step.describe()}"
   })
 
@@ -120,6 +121,11 @@ pub proof fn screens_keep_secrets(a: Game, b: Game) {
   claim welcome(a) == welcome(b)
   claim call(a) == call(b)
   claim board(a) == board(b)
+
+  notebooks_match(a, b, :you)
+  prove identical(a.your_notebook(), b.your_notebook())
+  prove a.your_step == b.your_step
+  prove known_steps(a) == known_steps(b)
 }
 
 // Reveals the rule, how it made each call, and everyone's total. The game's number is as secret as
