@@ -83,8 +83,11 @@ pub unique type Game {
     not @clerk.shown.has(offer.given) and not @clerk.shown.has(offer.wanted)
   }
 
-  // A bid is for the step that you were told.
-  claim if @bid is some(sale) { sale.seller == :you and sale.slot == @slots[Int(Seat.you)] }
+  // No sale is undone, and nobody pays for a step that they were told or have bought before.
+  claim every method { (old @sales).is_prefix_of(@sales) }
+  claim every at in 0..@sales.size { is_fair(@sales[at], @slots, @sales[..at]) }
+  claim known_slots(:you, @slots, @sales).all_distinct(slot => slot)
+  claim if @bid is some(sale) { sale.seller == :you and is_fair(sale, @slots, @sales) }
 
   // No offer is forgotten.
   claim every method { (old @heard).is_prefix_of(@heard) }
@@ -100,6 +103,12 @@ pub unique type Game {
 // The slots whose steps the seat was told or has bought.
 pub spec fn known_slots(seat: Seat, slots: [Slot; 4], sales: [Sale]) -> [Slot] {
   [slots[Int(seat)]] + sales.filter(sale => sale.buyer == seat).map(sale => sale.slot)
+}
+
+// Says that the step is new to the buyer, and is the one that the seller was told, so not resold.
+spec fn is_fair(sale: Sale, slots: [Slot; 4], earlier: [Sale]) -> Bool {
+  sale.slot == slots[Int(sale.seller)]
+    and not known_slots(sale.buyer, slots, earlier).has(sale.slot)
 }
 
 // An offer to a visitor, and how it was answered.
@@ -119,6 +128,7 @@ pub fn Game.new(deal: Deal) -> Game {
   claim result.clerk.secret() == deal.rule and result.tickets.holders == deal.holders
   claim result.clerk.shown == [deal.yesterday] and result.slots == deal.slots
   claim result.tickets.pending is none and result.heard.is_empty()
+  claim result.sales.is_empty() and result.bid is none and result.will_shop == [false; 4]
 
   bystander = Notebook()
   proof filter_all(all_rules(), rule => explains(rule, [deal.yesterday]))
@@ -161,6 +171,7 @@ pub fn Game.call(edit self) -> Number {
   require not @clerk.is_closed(), @tickets.pending is none, @bid is none
   claim @tickets == old @tickets and @heard == old @heard
   claim @clerk.shown == (old @clerk).shown + [result]
+  claim has_same_sales(old self, self)
 
   before = copy @clerk.shown
   called = @clerk.call()
@@ -189,7 +200,7 @@ pub fn Game.call(edit self) -> Number {
 pub fn Game.offer(edit self, given: Number, wanted: Number) -> Exchange {
   require @tickets.pending is none, @bid is none
   claim never panics
-  claim @tickets.pending is none
+  claim @tickets.pending is none and has_same_sales(old self, self)
   claim succeeds == can_offer(:you, given, wanted, (old @tickets).holders, @clerk.shown)
   claim if succeeds {
     result.offer.from == :you and result.offer.given == given and result.offer.wanted == wanted
@@ -205,6 +216,7 @@ pub fn Game.offer(edit self, given: Number, wanted: Number) -> Exchange {
 pub fn Game.visitor_turn(edit self, seat: Seat) -> Turn {
   require seat != :you, @tickets.pending is none, @bid is none
   claim never panics
+  claim has_same_sales(old self, self)
   claim (result is :passed) == ((old self).wish_of(seat) is none)
   claim match result {
     :passed => @tickets == old @tickets and @heard == old @heard
@@ -239,7 +251,7 @@ pub fn Game.visitor_turn(edit self, seat: Seat) -> Turn {
 // Gives your answer to the offer that's waiting.
 pub fn Game.answer(edit self, accepts: Bool) {
   require @tickets.pending is some(waiting) and waiting.to == :you
-  claim @tickets.pending is none and @heard == old @heard
+  claim @tickets.pending is none and @heard == old @heard and has_same_sales(old self, self)
   claim if accepts and (old @tickets).pending is some(offer) {
     is_swapped(offer, (old @tickets).holders, @tickets.holders)
   } else {
@@ -252,10 +264,28 @@ pub fn Game.answer(edit self, accepts: Bool) {
 // Buys you the step that a visitor was told. A visitor always sells.
 pub fn Game.buy(edit self, seller: Seat) -> Purchase {
   require seller != :you, @tickets.pending is none, @bid is none
+  claim never panics
+  claim has_same_swaps(old self, self) and @bid is none
+  claim fails == ((old self).your_notebook().possible_steps(@slots[Int(seller)]).size == 1)
+  claim if fails { identical(self, old self) }
+  claim if succeeds {
+    result.sale.buyer == :you
+      and result.sale.seller == seller
+      and result.sale.price == 5 + 5 * (old @sales).count(sale => sale.buyer == :you)
+      and result.step == @clerk.secret().step(@slots[Int(seller)])
+      and @sales == old @sales + [result.sale]
+  }
+
+  // The seller goes shopping, and nobody else does.
+  claim every seat: Seat {
+    @will_shop[Int(seat)] == ((old @will_shop)[Int(seat)] or (succeeds and seat == seller))
+  }
 
   slot = @slots[Int(seller)]
   if @your_notebook().settled_step(slot) is not none { fail AlreadyKnown {} }
 
+  // There are only four steps, so this is at most your third purchase.
+  proof pigeonhole_in_range(known_slots(:you, @slots, @sales) + [slot], known => Int(known), 0, 4)
   sale = Sale { buyer: :you, seller, slot, price: your_prices[purchases(:you, @sales).size] }
   @will_shop[Int(seller)] = true
   Purchase { sale, step: @sell(sale) }
@@ -265,6 +295,26 @@ pub fn Game.buy(edit self, seller: Seat) -> Purchase {
 // `answer_bid`, and another visitor always sells.
 pub fn Game.shop(edit self, seat: Seat) -> Shopping {
   require seat != :you, @tickets.pending is none, @bid is none
+  claim never panics
+  claim has_same_swaps(old self, self)
+  claim (result is :nothing) == ((old self).step_wish_of(seat) is none)
+  claim match result {
+    :nothing => @sales == old @sales and @bid is none
+    :asked_you(sale) => @sales == old @sales and @bid == sale
+    :bought(sale) => @sales == old @sales + [sale] and @bid is none and sale.seller != :you
+  }
+
+  claim if result is :asked_you(sale) | :bought(sale) {
+    (old self).step_wish_of(seat) == sale
+      and (old @will_shop)[Int(seat)]
+      and sale.buyer == seat
+      and sale.price == 5
+  }
+
+  // That was its one try, and selling to it sends nobody shopping.
+  claim every other: Seat {
+    @will_shop[Int(other)] == ((old @will_shop)[Int(other)] and other != seat)
+  }
 
   wish = @step_wish_of(seat)
   @will_shop[Int(seat)] = false
@@ -281,6 +331,13 @@ pub fn Game.shop(edit self, seat: Seat) -> Shopping {
 // Gives your answer to the bid that's waiting.
 pub fn Game.answer_bid(edit self, accepts: Bool) {
   require @bid is not none
+  claim never panics
+  claim has_same_swaps(old self, self) and @bid is none and @will_shop == old @will_shop
+  claim if accepts and old @bid is some(sale) {
+    @sales == old @sales + [sale]
+  } else {
+    @sales == old @sales
+  }
 
   sale = @bid.take() else panic("a bid is waiting")
   if accepts { _ = @sell(sale) }
@@ -288,7 +345,7 @@ pub fn Game.answer_bid(edit self, accepts: Bool) {
 
 // Makes an agreed sale. The seller reads the step from their own notebook, and the buyer notes it.
 fn Game.sell(edit self, sale: Sale) -> Step {
-  proved require sale.slot == @slots[Int(sale.seller)]
+  proved require is_fair(sale, @slots, @sales) and @bid is none
   claim result == @clerk.secret().step(sale.slot)
   claim @sales == old @sales + [sale]
 
@@ -340,11 +397,27 @@ spec fn is_recorded(offer: Offer, before: Game, after: Game) -> Bool {
   after.heard == before.heard + [Heard { offer, calls_made: before.clerk.calls_made() }]
 }
 
+spec fn has_same_sales(before: Game, after: Game) -> Bool {
+  after.sales == before.sales and after.bid == before.bid and after.will_shop == before.will_shop
+}
+
+// A sale moves no ticket, takes no time, and isn't remembered as an eager offer.
+spec fn has_same_swaps(before: Game, after: Game) -> Bool {
+  after.tickets == before.tickets
+    and after.heard == before.heard
+    and after.clerk.shown == before.clerk.shown
+}
+
 fn Game.wish_of(self, seat: Seat) -> Offer? {
   visitor.choose_offer(seat, @notebooks[Int(seat)], @room())
 }
 
 fn Game.step_wish_of(self, buyer: Seat) -> Sale? {
+  claim if result is some(sale) { is_fair(sale, @slots, @sales) }
+  claim if @will_shop[Int(buyer)] {
+    result?.seller == visitor.choose_seller(@notebooks[Int(buyer)], @slots)
+  }
+
   if not @will_shop[Int(buyer)] { return none }
   seller = try visitor.choose_seller(@notebooks[Int(buyer)], @slots)
   Sale { buyer, seller, slot: @slots[Int(seller)], price: visitors_price }

@@ -19,6 +19,10 @@ pub fn play(seed: Int) {
   claim never uses Game.offer except [Player.make_offers]
   claim never uses Game.answer except [visitors_make_offers]
 
+  // The same goes for every sale that you're a party to.
+  claim never uses Game.buy except [Player.make_offers]
+  claim never uses Game.answer_bid except [visitor_shops]
+
   // The day ends with the rule that it began with, and that's the rule that is revealed.
   claim before screen.closing(ended, rule, dealt, _) {
     ended.clerk.is_closed()
@@ -62,6 +66,11 @@ fn visitors_make_offers(edit game: Game, edit player: Player) {
       and question == talk.question(offer)
   }
 
+  // A visitor does any shopping just before it chooses its ticket offer.
+  claim before Game.visitor_turn(_, seat) {
+    last Game.shop(_, shopper) returned _ and shopper == seat
+  }
+
   for seat in game.turn_order() {
     visitor_shops(seat, edit game, edit player)
     match game.visitor_turn(seat) {
@@ -77,6 +86,14 @@ fn visitors_make_offers(edit game: Game, edit player: Player) {
 }
 
 fn visitor_shops(seat: Seat, edit game: Game, edit player: Player) {
+  // The bid that's settled is the one that you were just asked about, and it gets your answer.
+  claim before Game.answer_bid(now, accepts) {
+    last Player.accepts(_, question, _) returned said
+      and said == accepts
+      and now.bid is some(sale)
+      and question == talk.bid(sale)
+  }
+
   match game.shop(seat) {
     :nothing => {}
     :bought(sale) => Console.print(talk.payment(sale))
@@ -113,6 +130,17 @@ fn Player.make_offers(edit self, edit game: Game) {
 
   // No swap that you type is dropped.
   claim after Player.ask returned :swap(yours, theirs) { Game.offer(_, yours, theirs) called }
+
+  // The same goes for purchases.
+  claim before Game.buy(_, seller) {
+    last Player.ask returned :buy(some(named)) and seller == named
+  }
+
+  claim before Game.buy {
+    after Game.buy returned _ { Player.ask called }
+  }
+
+  claim after Player.ask returned :buy(some(named)) { Game.buy(_, named) called }
 
   if @is_sitting { return }
 

@@ -32,9 +32,65 @@ pub fn winners(holders: Holders, sales: [Sale], day: History) -> List<Seat> {
   })
 }
 
+// Swaps and sales only move minutes between players. So the four totals add up to the waits of the
+// tickets that were dealt, whoever holds them now.
+pub proof fn no_minutes_appear_or_vanish(
+  dealt: Holders,
+  holders: Holders,
+  sales: [Sale],
+  day: History,
+) {
+  require every number in 0..100 { (holders[number] is none) == (dealt[number] is none) }
+  claim total(:you, holders, sales, day)
+      + total(:ada, holders, sales, day)
+      + total(:boris, holders, sales, day)
+      + total(:cleo, holders, sales, day)
+    == range_list(0, 100)
+      .filter(number => dealt[number] is not none)
+      .sum(number => waiting.minutes(number, day))
+
+  waits_add_up(dealt, holders, day, 100)
+  payments_cancel(sales)
+}
+
+proof fn waits_add_up(dealt: Holders, holders: Holders, day: History, end: Int) {
+  require 0 <= end <= 100
+  require every number in 0..100 { (holders[number] is none) == (dealt[number] is none) }
+  claim waits_below(end, :you, holders, day)
+      + waits_below(end, :ada, holders, day)
+      + waits_below(end, :boris, holders, day)
+      + waits_below(end, :cleo, holders, day)
+    == range_list(0, end)
+      .filter(number => dealt[number] is not none)
+      .sum(number => waiting.minutes(number, day))
+
+  if end > 0 { waits_add_up(dealt, holders, day, end - 1) }
+}
+
+spec fn waits_below(end: Int, seat: Seat, holders: Holders, day: History) -> Int {
+  require 0 <= end <= 100
+
+  range_list(0, end)
+    .filter(number => holders[number] == seat)
+    .sum(number => waiting.minutes(number, day))
+}
+
+proof fn payments_cancel(sales: [Sale]) {
+  claim true_paid(:you, sales)
+      + true_paid(:ada, sales)
+      + true_paid(:boris, sales)
+      + true_paid(:cleo, sales)
+    == 0
+
+  if sales.size > 0 { payments_cancel(sales[..sales.size - 1]) }
+}
+
 spec fn true_total(seat: Seat, holders: Holders, sales: [Sale], day: History) -> Int {
-  true_waits(seat, holders, day)
-    + sales.filter(sale => sale.buyer == seat).sum(sale => sale.price)
+  true_waits(seat, holders, day) + true_paid(seat, sales)
+}
+
+spec fn true_paid(seat: Seat, sales: [Sale]) -> Int {
+  sales.filter(sale => sale.buyer == seat).sum(sale => sale.price)
     - sales.filter(sale => sale.seller == seat).sum(sale => sale.price)
 }
 

@@ -117,10 +117,22 @@ fn was_tried(offer: Offer, heard: [Heard]) -> Bool {
 // Picks whoever was told the step with the most possibilities left, or the earlier step on a tie.
 // Returns none if every step is settled.
 pub fn choose_seller(notebook: Notebook, slots: [Slot; 4]) -> Seat? {
+  require notebook.candidates.size > 0
+  claim (result is none) == every seat: Seat { openness(notebook, slots[Int(seat)]) == 1 }
+  claim if result is some(seller) {
+    wanted = slots[Int(seller)]
+    openness(notebook, wanted) > 1 and every slot in slots {
+      openness(notebook, slot) < openness(notebook, wanted)
+        or (openness(notebook, slot) == openness(notebook, wanted) and Int(wanted) <= Int(slot))
+    }
+  }
+
   Seat.all
     .filter(seat => notebook.settled_step(slots[Int(seat)]) is none)
     .min_by(seat => (-notebook.possible_steps(slots[Int(seat)]).size, Int(slots[Int(seat)])))
 }
+
+spec fn openness(notebook: Notebook, slot: Slot) -> Int { notebook.possible_steps(slot).size }
 
 // Answers an offer that was put to the visitor with this notebook. `room.heard` doesn't have it
 // yet.
