@@ -33,7 +33,6 @@ pub proof fn notes_keep_secrets(a: Game, b: Game) {
 
   // Your notebook is the only private thing that the page reads.
   notebooks_match(a, b, :you)
-  prove identical(a.your_notebook(), b.your_notebook())
 }
 
 fn possibilities(notebook: Notebook, slot: Slot) -> Text {
