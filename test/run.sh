@@ -3,7 +3,7 @@
 set -eu
 
 # Checks that the game in the file `out` made twelve different calls, and that the totals add up to
-# what was dealt, since a swap only moves waiting from one player to another.
+# what was dealt, since a swap or a sale only moves minutes from one player to another.
 check_game() {
   [ "$(grep -o 'Now serving ..' out | sort -u | wc -l)" -eq 12 ]
   [ "$(awk '$3 == "min" { total += $2 } END { print total }' out)" -eq 1340 ]
@@ -14,6 +14,22 @@ for seed in $(seq 1 40) -9223372036854775808 9223372036854775807; do
 wait' | "$PROGRAM" --seed="$seed" > out
   check_game
 done
+
+# You buy all that you can, and say yes to everything.
+for seed in $(seq 1 40); do
+  yes 'yes
+buy ada
+buy boris
+buy cleo
+wait' | "$PROGRAM" --seed="$seed" > out
+  check_game
+  grep -q 'paid for steps' out
+done
+
+# Asking for a step 100,000 times buys it once.
+{ yes 'buy ada' | head -n 100000; echo sit; } | "$PROGRAM" --seed 1 > out
+check_game
+[ "$(grep -c '^You pay' out)" -eq 1 ]
 
 # The same seed and the same lines give the same game.
 echo '91 93' | "$PROGRAM" --seed 1 > out
