@@ -3,10 +3,11 @@
 A ticket-swapping game for the terminal. The clerk makes twelve calls by a secret rule of four
 steps, such as "add 10; if it ends in 6, reverse its digits; if it starts with 3, halve it; skip
 multiples of 7". You and three computer visitors are each told one step, and hold five tickets.
-Between calls, anyone can offer to swap a ticket for another.
+Between calls, anyone can offer to swap a ticket for another, and you can buy a visitor's step.
 
-A ticket costs you the minutes until it's called, or 90 if it never is. At closing time the rule is
-revealed with everyone's total wait, and the lowest total wins.
+A ticket costs you the minutes until it's called, or 90 if it never is. Your total is those waits, plus
+minutes that you paid for steps, less minutes that you received. At closing time the rule is revealed
+with everyone's total, and the lowest wins.
 
 ## Playing
     stet build
@@ -16,10 +17,11 @@ revealed with everyone's total wait, and the lowest total wins.
 | Type | To |
 |-|-|
 | `swap 91 93`, or `91 93` | offer your 91 for someone's 93 |
-| `yes`, `no` | answer an offer |
+| `buy ada` | buy the step that Ada, Boris or Cleo was told. Your first costs 5 minutes, your second 10 and your third 15 |
+| `yes`, `no` | answer an offer for a ticket or for your step |
 | Enter, or `wait` | wait for the next call |
-| `notes` | see which rules still fit your step and the calls, and what they predict for each ticket |
-| `board` | see the tickets and the calls so far |
+| `notes` | see which rules still fit your steps and the calls, and what they predict for each ticket |
+| `board` | see the tickets, the calls so far, your steps and the sales |
 | `sit` | swap no more, and wait until closing time |
 | `help`, `quit` | list the commands, or leave |
 
@@ -28,6 +30,7 @@ For a quick win, try `echo 'swap 91 93' | tmp/main --seed 1`.
 - Offer tickets that look good to a bystander, but that your step says are poor. `notes` shows both.
 - A visitor who wants your ticket probably knows something. They think the same of you, and more so
   each time you pester them. Ada is the most trusting, and Cleo the least.
+- Buying a step can arm a rival. The seller then tries once to buy a step too, perhaps yours.
 - Eight of the twelve calls are on somebody's ticket. No notebook takes that into account, but you can.
 
 ## Two limits
@@ -47,14 +50,16 @@ Only a player with a computer can fully exploit either of these, so both are lef
 **What each player knows**
 - The step that you're told is true, and the four steps together make up the whole rule. That each
   one's number is the one that the clerk uses for it is only tested.
-- Each player's candidates are exactly the rules that fit their own step and the calls so far. So the
-  true rule is always among them.
-- A visitor can't peek. Take two games with the same calls, tickets and offers so far, which differ in
-  steps that it wasn't told. It makes the same offer in both, and gives the same answer to any offer.
-- In two such games that differ in steps that you weren't told, you get the same welcome, board, notes
-  and announcement of the latest call. That no other line gives a step away is only tested.
+- Each player's candidates are exactly the rules that fit their own step, those that they bought and
+  the calls so far. So the true rule is always among them. The bystander's go by the calls alone.
+- A visitor can't peek. Take two games with the same calls, tickets, offers and sales so far, which
+  differ in steps that it wasn't told and hasn't bought. It shops for the same step in both, makes the
+  same offer, and gives the same answer to any offer.
+- In two such games that differ in steps that you weren't told and haven't bought, you get the same
+  welcome, board, notes and announcement of the latest call. That no other line gives a step away is
+  only tested.
 - Those two proofs don't cover what can be worked out from the tickets, which are dealt by the rule,
-  or from the visitors' offers and answers. Both can give away a lot: see "Two limits" above.
+  or from the visitors' offers, answers and shopping. Those can give away a lot: see "Two limits".
 
 **Tickets and swaps**
 - Each ticket has one holder. None appears or vanishes, and a called ticket stays where it is.
@@ -71,21 +76,38 @@ Only a player with a computer can fully exploit either of these, so both are lef
   and so is that visitors make and accept any offers at all.
 - Choosing, making or judging an offer can't crash the game, provided that the last one was answered.
 
+**Buying and selling steps**
+- A step that's sold is the true one, and goes into the buyer's notebook and no other. It comes from
+  the player who was told it, and nobody pays for a step that they were told or have already bought.
+- A purchase of yours is the one that you just typed, and is made once, for 5, then 10, then 15 minutes.
+  A visitor always sells, unless your notes leave just one possibility, and then nothing changes.
+- A visitor shops only after selling to you, gets one try just before it chooses a ticket offer, and
+  pays 5 minutes. It asks for the step with the most possibilities in its own notebook, the earlier on
+  a tie, and for nothing if all are settled. That every visitor gets its turn is only tested.
+- Your step is sold only if you say yes to the question about that very offer.
+- Each sale is recorded once and never undone, and nothing else is recorded as one. A sale moves no
+  ticket, and doesn't count as an eager offer.
+- Buying, shopping and answering can't crash the game, provided that the last offer was answered.
+- Reading a line as `buy NAME`, and the wording of the whisper, questions and sales, are only tested.
+
 **The score**
 - A ticket waits five minutes for each call up to its own, or 90 if it's never called. A player's total
-  counts each ticket that they hold once, and the winners are just those with the lowest total.
-  Printing the totals and the winners is only tested.
+  counts each ticket that they hold once, plus what they paid for steps, less what they received. The
+  winners are just those with the lowest total. Printing the totals and the winners is only tested.
+- Whatever is swapped or sold, the four totals add up to the waits of the tickets that were dealt.
+  That the deal makes those 1,340 is only tested.
 
 ## What's only tested
 - Each step does the arithmetic that its description says.
 - The deal gives everyone the same total and a different step, and every step changes some call.
 - Visitors choose sensible offers, and grow suspicious of eager ones.
 - What's printed. A referee (src/referee.tests) follows whole games with random deals and input, and
-  keeps its own count of who holds what. It accounts for every line up to the last call, and then
-  checks the game's number, the revealed rule and its workings, each player's total and the winner.
+  keeps its own count of who holds, knows and has paid what, and of who should shop for which step. It
+  accounts for every line up to the last call, and then checks the game's number, the revealed rule
+  and its workings, each player's total and the winner.
   The board and the figures in the notes are checked in random games too. The notes' lists of possible
   steps, and most of the spacing, are checked in game 1 alone.
 
 ## What's checked as the game runs
-That each offer is answered before the next offer or call, and the indexes and arithmetic in dealing
+That each offer is answered before the next offer, purchase or call, and the indexes and arithmetic in dealing
 and printing. A slip there would stop the game with an error.

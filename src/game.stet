@@ -86,8 +86,10 @@ pub unique type Game {
   // No sale is undone, and nobody pays for a step that they were told or have bought before.
   claim every method { (old @sales).is_prefix_of(@sales) }
   claim every at in 0..@sales.size { is_fair(@sales[at], @slots, @sales[..at]) }
-  claim known_slots(:you, @slots, @sales).all_distinct(slot => slot)
   claim if @bid is some(sale) { sale.seller == :you and is_fair(sale, @slots, @sales) }
+
+  // So you can't run out of prices.
+  claim known_slots(:you, @slots, @sales).all_distinct(slot => slot)
 
   // No offer is forgotten.
   claim every method { (old @heard).is_prefix_of(@heard) }
