@@ -1,7 +1,10 @@
 # Notes
 
 ## Open questions about the spec
-None.
+- **Should `ledger` give a swap's saving before you could know it?** The ticket has every swap say who
+  saved how much. But a wait depends on calls that are still to come, so "You saved 30 min." at 4:00
+  would tell you about the secret rule, which rule 8 forbids. Rule 8 is kept: such a swap is listed, and
+  ends with "The saving isn't known yet." The ticket's cases and the closing ledger aren't affected.
 
 ## Rules that must always hold
 1. The clerk's rule is fixed before play, and every call follows it.
@@ -15,6 +18,10 @@ None.
 8. Until closing time, you're shown only your own step, those that you bought, and what everyone can see.
 9. A step that's sold is the true one, and only its buyer is told it.
 10. Minutes move only in an agreed sale, once, from its buyer to its seller.
+11. The ledger lists every swap and sale that was made once, in order, and nothing else.
+12. At closing time, what a player saved in the ledger's swaps, less what others saved in swaps with
+    them, is their "saved by swaps".
+13. Looking at the ledger changes nothing in the game.
 
 ## Other rules that a player would notice
 - A rule always has the same four kinds of step, in the same order. Everyone knows who was told which.
@@ -46,6 +53,13 @@ None.
   was first told could mean. The worst case counts for more with each ticket offer that the asker has
   made to it since the last call, or has ever made about either ticket. A sale isn't such an offer.
   Suspicion never stops it from taking a sure gain.
+- `ledger` works on your move and while an offer is waiting. It lists everyone's deals, each with the
+  time of the latest call when it was made, or 4:00 before the first, or else says "No deals yet."
+- A swap in the ledger begins with the player who offered it. Whoever got the ticket with the shorter
+  wait saved the difference, whoever holds the tickets later. A sale is worded as on the board.
+- The ledger gives a swap's saving as soon as every rule left in your notes makes it the same. That's
+  always so once both tickets have been called, and at closing time.
+- At closing time, if there was any deal, the ledger comes between the workings and the totals.
 - `notes` rounds chances down, so a call that's listed at 0% is still possible.
 - The end of input counts as `sit`: every later offer is refused, and the day is played out.
   `quit` reveals nothing. Both exit with 0.
