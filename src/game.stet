@@ -2,6 +2,7 @@
 import ./clerk { Clerk }
 import ./deal { Deal }
 import ./forecast { Forecast }
+import ./ledger { Entry }
 import ./notebook {
   Notebook, agree, calling, either_order, explaining, explaining_one_more, explains, having,
   having_one_more,
@@ -23,6 +24,7 @@ pub unique type Game {
   pub readonly bystander: Notebook,
   heard: List<Heard> = [],
   pub readonly sales: List<Sale> = [],
+  pub readonly ledger: List<Entry> = [],
   pub readonly bid: Sale? = none,     // A visitor's offer for your step, until you answer it.
   will_shop: [Bool; 4] = [false; 4],  // Which seats have sold to you since their last turn.
 }
@@ -260,7 +262,7 @@ pub fn Game.answer(edit self, accepts: Bool) {
     @tickets.holders == (old @tickets).holders
   }
 
-  @tickets.answer(:you, accepts)
+  @settle(:you, accepts)
 }
 
 // Buys you the step that a visitor was told. A visitor always sells.
@@ -355,6 +357,7 @@ fn Game.sell(edit self, sale: Sale) -> Step {
   step = @notebooks[Int(sale.seller)].settled_step(sale.slot) else panic("the seller was told it")
   @notebooks[Int(sale.buyer)] = @notebooks[Int(sale.buyer)].knowing(sale.slot, step)
   @sales.push(sale)
+  @ledger.push(Entry { trade: :sale(sale), calls_made: @clerk.calls_made() })
 
   // The buyer knows one more slot, and nobody else does.
   prove every seat: Seat {
@@ -377,9 +380,20 @@ fn Game.ask_visitor(edit self, from: Seat, given: Number, wanted: Number) -> Exc
 
   offer = @tickets.propose(from, given, wanted, @clerk.shown)
   verdict = @verdict_on(offer)
-  @tickets.answer(offer.to, verdict is :accepts)
+  @settle(offer.to, verdict is :accepts)
   @heard.push(Heard { offer, calls_made: @clerk.calls_made() })
   Exchange { offer, verdict }
+}
+
+// Answers the offer that's waiting. Every swap is made here.
+fn Game.settle(edit self, by: Seat, accepts: Bool) {
+  proved require @tickets.pending is some(waiting) and waiting.to == by
+
+  offer = @tickets.pending else panic("an offer is waiting")
+  @tickets.answer(by, accepts)
+  if accepts {
+    @ledger.push(Entry { trade: :swap(offer), calls_made: @clerk.calls_made() })
+  }
 }
 
 // Says that the offer was between the owners, that the verdict was its receiver's own, and that the

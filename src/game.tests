@@ -181,3 +181,34 @@ test "a refused bid changes nothing, and isn't made again" {
   expect game.shop(:ada) == :nothing
   expect game.sales == [sale] and game.notebooks == notebooks and game.heard.is_empty()
 }
+
+test "the ledger has the deals in order, but no offer that was refused or is waiting" {
+  var game = Game(Deal(1))
+  swap = game.offer(91, 93).offer
+  expect game.offer(82, 61).verdict == :not_interested
+  purchase = game.buy(:ada).sale
+  expect game.buy(:ada) fails AlreadyKnown {}
+
+  var entries: List<Entry> = [
+    Entry { trade: :swap(swap), calls_made: 0 },
+    Entry { trade: :sale(purchase), calls_made: 0 },
+  ]
+  _ = game.call()
+  :asked_you(bid) = game.shop(:ada) else panic("Ada wants your step")
+  expect game.ledger == entries
+
+  accepts = each(false, true)
+  game.answer_bid(accepts)
+  if accepts { entries.push(Entry { trade: :sale(bid), calls_made: 1 }) }
+  expect game.ledger == entries
+}
+
+test "a visitor's offer to you goes into the ledger only on your yes" {
+  var game = Game(Deal(20))
+  :asked_you(offer) = game.visitor_turn(:ada) else panic("Ada offers 80 for your 34")
+  expect game.ledger.is_empty()
+
+  accepts = each(false, true)
+  game.answer(accepts)
+  expect game.ledger == if accepts { [Entry { trade: :swap(offer), calls_made: 0 }] } else { [] }
+}
