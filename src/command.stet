@@ -10,6 +10,7 @@ pub type Command =
   | no
   | board
   | notes
+  | ledger
   | sit
   | help
   | quit
@@ -22,6 +23,7 @@ pub const help = """
     wait        wait for the next call (or just press Enter)
     board       show the tickets and the calls so far
     notes       show which rules still fit, and what they predict
+    ledger      list the swaps and sales so far
     sit         swap no more, and wait until closing time
     help        show this list
     quit        leave now
@@ -37,6 +39,7 @@ pub fn parse(line: [u8]) -> Command? {
     ["no" | "n"] => :no
     ["board" | "b"] => :board
     ["notes"] => :notes
+    ["ledger"] => :ledger
     ["sit"] => :sit
     ["help" | "h" | "?"] => :help
     ["quit" | "q"] => :quit
@@ -59,6 +62,7 @@ test parse {
   ""                       => :wait
   "  YES "                 => :yes
   "n"                      => :no
+  "Ledger"                 => :ledger
   "swap 07 99"             => :swap(7, 99)
   "swap 7 for 0"           => :swap(7, 0)
   "12\t34"                 => :swap(12, 34)

@@ -28,3 +28,9 @@ pub fn Forecast.wait_seconds(self, ticket: Number) -> Wait {
 pub fn Forecast.saving(self, gives: Number, gets: Number) -> Saving {
   @wait_seconds(gives) - @wait_seconds(gets)
 }
+
+// The minutes that a swap is sure to save or lose. Returns none if the rules disagree about that.
+pub fn Forecast.settled_saving(self, gives: Number, gets: Number) -> Int? {
+  saving = waiting.saving(gives, gets, @days[0])
+  if @days.all(day => waiting.saving(gives, gets, day) == saving) { saving } else { none }
+}

@@ -205,6 +205,76 @@ test "the welcome and the help give the prices" with scenarios {
   ])
 }
 
+// Plays a game, and expects these lines with none between them.
+fn expect_block(input: Str, expected: Str, seed: Int = 1) {
+  with_tool(() => {
+    result = run_command("--seed {seed}", input: input)
+    expect result.exit_code == 0 and result.stderr == ""
+    expect result.stdout.contains("\n{expected}\n")
+  })
+}
+
+const your_move = "Your move: swap YOURS THEIRS, buy NAME, Enter to wait, notes or help."
+
+test "an offer that's waiting isn't in the ledger, and is asked again" with scenarios {
+  expected = """
+    Ada offers you 80 for your 34. Yes, no or notes?
+    No deals yet.
+    Ada offers you 80 for your 34. Yes, no or notes?
+    You keep 34.
+    """
+  expect_block("ledger\nsit\n", expected, seed: 20)
+}
+
+test "it's still your move after the ledger" with scenarios {
+  expected = """
+    {your_move}
+    Deals:
+      4:00  You bought the flip from Cleo for 5 min.
+    {your_move}
+    You walk out of the office.
+    """
+  expect_block("no\nbuy cleo\nLEDGER\nquit\n", expected, seed: 91)
+}
+
+test "the ledger says who saved, once both tickets have been called" with scenarios {
+  input = "no\n\nno\n{"\n".repeat(7)}ledger\nsit\n"
+  deals = "Deals:\n  4:05  Ada gave Cleo 14 for 01. Cleo saved 25 min."
+  expect_block(input, "{your_move}\n{deals}\n{your_move}", seed: 44)
+}
+
+// Otherwise you'd learn at 4:00 that 93 is the last call, and that 55, 68 and 91 are hopeless.
+test "the ledger keeps back a saving that your notes don't settle" with scenarios {
+  expect_block(
+    "swap 91 93\nledger\nquit\n",
+    """
+      Deals:
+        4:00  Boris gave Ada 55 for 68. The saving isn't known yet.
+        4:00  You gave Ada 91 for 93. The saving isn't known yet.
+      {your_move}
+      """,
+  )
+}
+
+test "the ledger gives a saving that your notes settle before any call" with scenarios {
+  expect_block(
+    "swap 91 93\nbuy ada\nbuy boris\nbuy cleo\nledger\nquit\n",
+    """
+      Deals:
+        4:00  Boris gave Ada 55 for 68. Neither saved any time.
+        4:00  You gave Ada 91 for 93. You saved 30 min.
+        4:00  You bought the add from Ada for 5 min.
+        4:00  You bought the flip from Boris for 10 min.
+        4:00  You bought the skip from Cleo for 15 min.
+      {your_move}
+      """,
+  )
+}
+
+test "the help lists the ledger" with scenarios {
+  expect_lines("help\nquit\n", ["  ledger      list the swaps and sales so far"])
+}
+
 // Types ahead, so that any kind of line may meet either prompt. Half are swaps of dealt tickets.
 fn random_input(deal: Deal, seed: Int) -> Text {
   var rng = random.new(seed), input = ""

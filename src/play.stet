@@ -189,6 +189,7 @@ fn Player.ask(edit self, prompt: Str, game: Game) -> Command {
       none => Console.print("I didn't follow that. Tickets run from 00 to 99. Try help.")
       some(:board) => @look_at(game)
       some(:notes) => Console.print(notes.page(game))
+      some(:ledger) => Console.print(screen.ledger(game))
       some(:help) => Console.print(command.help)
       some(:quit) => fail Left {}
       some(move) => {

@@ -1,10 +1,11 @@
 // The words that describe the room. They show only what you're allowed to know.
 import unicode
+import ./forecast { Forecast }
 import ./game { Game, look_alike, notebooks_match }
 import ./rule { Number, Rule, Slot, calls_per_day }
 import ./sales { Sale, net_paid, purchases, your_prices }
 import ./score
-import ./tickets { Holders, Seat }
+import ./tickets { Holders, Offer, Seat }
 import ./waiting { hopeless_minutes, minutes_per_call }
 
 pub table name(seat: Seat) -> Str {
@@ -113,6 +114,37 @@ fn known_steps(game: Game) -> List<Text> {
 
 fn receipt(sale: Sale) -> Text {
   "{name(sale.buyer)} bought the {sale.slot.name} from {object_name(sale.seller)} for {sale.price} min."
+}
+
+// Lists the deals so far. The savings come from your notebook, since the true waits would give
+// away calls that are still to come.
+pub fn ledger(game: Game) -> Text {
+  if game.ledger.is_empty() { return "No deals yet." }
+
+  forecast = Forecast(game.your_notebook(), game.clerk.shown)
+  lines = game.ledger.map(entry => {
+    words = match entry.trade {
+      :swap(offer) => swap_receipt(offer, forecast.settled_saving(offer.given, offer.wanted))
+      :sale(sale) => receipt(sale)
+    }
+
+    "  {time_of(entry.calls_made)}  {words}"
+  })
+
+  "Deals:\n{lines.join("\n")}"
+}
+
+// `saving` is the minutes that the swap saved the player who offered it, if that's known.
+fn swap_receipt(offer: Offer, saving: Int?) -> Text {
+  effect = match saving {
+    none => "The saving isn't known yet."
+    some(0) => "Neither saved any time."
+    some(minutes) if minutes > 0 => "{name(offer.from)} saved {minutes} min."
+    some(minutes) => "{name(offer.to)} saved {-minutes} min."
+  }
+
+  terms = "{digits(offer.given)} for {digits(offer.wanted)}"
+  "{name(offer.from)} gave {object_name(offer.to)} {terms}. {effect}"
 }
 
 // None of those depends on a step that you weren't told and haven't bought.

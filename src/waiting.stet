@@ -23,6 +23,11 @@ pub fn minutes(ticket: Number, day: [Number]) -> Int {
 
 pub fn total(hand: [Number], day: [Number]) -> Int { hand.sum(ticket => minutes(ticket, day)) }
 
+// The minutes that someone saves by a swap, which are negative if it's a bad one.
+pub fn saving(gives: Number, gets: Number, day: [Number]) -> Int {
+  minutes(gives, day) - minutes(gets, day)
+}
+
 test total {
   [], [40, 7, 14]      => 0
   [7], [40, 7, 14]     => 5
