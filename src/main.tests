@@ -271,6 +271,67 @@ test "the ledger gives a saving that your notes settle before any call" with sce
   )
 }
 
+// Plays a game, and expects just this between the rule's workings and the table of totals, and then
+// these totals for you, Ada, Boris and Cleo.
+fn expect_closing(input: Str, between: Str, totals: [Int], seed: Int = 1) {
+  with_tool(() => {
+    output = run_command("--seed {seed}", input: input).stdout
+    closing = output.cut_text("The shutter comes down").1 else panic("the day is played out")
+    last_working = closing.cut_text("\n  5:00  ").1 else panic("the workings end at five")
+    rest = last_working.cut('\n').1 else panic("more follows them")
+    expect rest.starts_with("{between}\n         total wait")
+
+    for at, name in ["You", "Ada", "Boris", "Cleo"] {
+      expect rest.contains("\n  {name.pad_end(10)}{totals[at]} min")
+    }
+  })
+}
+
+test "a day with no deals has no ledger at closing time" with scenarios {
+  expect_closing("ledger\nsit\n", "", [335, 335, 335, 335], seed: 20)
+}
+
+test "the ledger is printed at closing time, though you've already seen it" with scenarios {
+  input = "no\n\nno\n{"\n".repeat(7)}ledger\nsit\n"
+  deals = "\nDeals:\n  4:05  Ada gave Cleo 14 for 01. Cleo saved 25 min.\n"
+  expect_closing(input, deals, [335, 360, 335, 310], seed: 44)
+}
+
+test "the closing ledger has every saving, even after your input ends" with scenarios {
+  deals = """
+    Deals:
+      4:00  Boris gave Ada 55 for 68. Neither saved any time.
+      4:00  You gave Ada 91 for 93. You saved 30 min.
+    """
+  expect_closing("swap 91 93\n", "\n{deals}\n", [305, 365, 335, 335])
+}
+
+test "the closing ledger has the deals between visitors" with scenarios {
+  deals = """
+    Deals:
+      4:00  Cleo gave Ada 57 for 87. Cleo saved 70 min.
+      4:00  You bought the flip from Ada for 5 min.
+      4:05  Cleo gave Ada 82 for 70. Cleo saved 5 min.
+      4:05  Ada bought the jump from Boris for 5 min.
+    """
+  expect_closing("buy ada\nsit\n", "\n{deals}\n", [340, 410, 330, 260], seed: 3)
+}
+
+test "the closing ledger leaves out a bid that you refused" with scenarios {
+  input = "buy ada\nbuy boris\nbuy cleo\n\nyes\nno\nyes\nsit\n"
+  deals = """
+    Deals:
+      4:00  Boris gave Ada 55 for 68. Neither saved any time.
+      4:00  You bought the add from Ada for 5 min.
+      4:00  You bought the flip from Boris for 10 min.
+      4:00  You bought the skip from Cleo for 15 min.
+      4:05  Boris bought the jump from you for 5 min.
+      4:05  Boris gave Ada 41 for 17. Neither saved any time.
+      4:05  Ada bought the jump from you for 5 min.
+    """
+  expect_closing(input, "\n{deals}\n", [355, 335, 330, 320])
+}
+
 test "the help lists the ledger" with scenarios {
   expect_lines("help\nquit\n", ["  ledger      list the swaps and sales so far"])
 }

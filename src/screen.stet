@@ -160,10 +160,11 @@ pub proof fn screens_keep_secrets(a: Game, b: Game) {
   prove known_steps(a) == known_steps(b)
 }
 
-// Reveals the rule, how it made each call, and everyone's total. The game's number is as secret as
-// the rule, which is drawn from it.
+// Reveals the rule, how it made each call, any deals and everyone's total. The game's number is as
+// secret as the rule, which is drawn from it.
 pub fn closing(game: Game, rule: Rule, dealt: Holders, seed: Int) -> Text {
   told = Map.of(Seat.all, seat => (game.slots[Int(seat)], seat))
+  deals = if game.ledger.is_empty() { "" } else { "{ledger(game)}\n\n" }
   """
 
     The shutter comes down on game {seed}. The rule was:
@@ -172,7 +173,7 @@ pub fn closing(game: Game, rule: Rule, dealt: Holders, seed: Int) -> Text {
 
     {workings(rule, game.clerk.shown)}
 
-    {scores(game, dealt)}
+    {deals}{scores(game, dealt)}
     """
 }
 
