@@ -346,7 +346,7 @@ fn random_input(deal: Deal, seed: Int) -> Text {
       else panic("there are tickets")
     wanted = rng.choice(everyones) else panic("there are tickets")
     other = rng.choice([
-      "yes", "yes", "yes", "no", "wait", "wait", "notes", "board", "help", "dance",
+      "yes", "yes", "yes", "no", "wait", "wait", "notes", "board", "ledger", "help", "dance",
     ]) else panic("there are words")
     input.add(if rng.chance(0.5) { "swap {given} {wanted}\n" } else { "{other}\n" })
   }
@@ -385,6 +385,32 @@ test "a referee agrees with every sale, and with each visitor's shopping" (seed:
     with scenarios {
   set_time_limit(120s)
   play_for_referee(seed, with_purchases(random_input(Deal(seed), seed), seed))
+}
+
+test "looking at the ledger at every prompt changes nothing else" (seed: Int) with scenarios {
+  set_time_limit(120s)
+  input = with_purchases(random_input(Deal(seed), seed), seed).replace("notes\n", "")
+  with_tool(() => {
+    plain = run_command("--seed={seed}", input: input).stdout
+    looking = run_command("--seed={seed}", input: input.replace("\n", "\nledger\n")).stdout
+    expect without_looks(looking) == without_looks(plain)
+  })
+}
+
+// Leaves out each ledger that was asked for, and the prompt that it answered.
+fn without_looks(output: Str) -> Text {
+  var kept = List<Text>(), is_in_ledger = false
+  for line in output.lines() {
+    if line is "Deals:" | "No deals yet." and kept.last() != "" {
+      _ = kept.pop()
+      is_in_ledger = true
+    } else if not (is_in_ledger and line.starts_with("  4:")) {
+      kept.push(line)
+      is_in_ledger = false
+    }
+  }
+
+  kept.join("\n")
 }
 
 // Late in the day, a visitor may have nothing left to buy, or no turn in which to buy it.

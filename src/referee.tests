@@ -5,6 +5,7 @@ import ./by_hand
 import ./command
 import ./deal { Deal }
 import ./game { Game }
+import ./ledger { Entry }
 import ./notebook { Notebook }
 import ./notes
 import ./rule { Number, Slot }
@@ -28,6 +29,7 @@ type Referee {
   sellers: List<Seat> = [],  // Who has sold to you since the last call.
   due: List<Sale> = [],      // What visitors have yet to ask for before your move, in order.
   is_bid_waiting: Bool = false,
+  deals: List<Entry> = [],
 }
 
 pub fn check_game(seed: Int, input: Str, output: Str) {
@@ -70,12 +72,44 @@ fn Referee.board(self) -> Text {
     board.add("\n  {names[Int(sale.seller)]}'s step: {@deal.rule.step(sale.slot).describe()}")
   }
 
-  for sale in @sales {
-    terms = "the {sale.slot.name} from {seller_name(sale)} for {sale.price} min"
-    board.add("\n  {names[Int(sale.buyer)]} bought {terms}.")
+  for sale in @sales { board.add("\n  {sale_line(sale)}") }
+  board
+}
+
+fn sale_line(sale: Sale) -> Text {
+  terms = "the {sale.slot.name} from {seller_name(sale)} for {sale.price} min"
+  "{names[Int(sale.buyer)]} bought {terms}."
+}
+
+fn Referee.ledger(self) -> Text {
+  if @deals.is_empty() { return "No deals yet." }
+
+  // Each way that the day's calls could go, for all that you know.
+  days = @notebooks[0].candidates.map(rule => copy rule.finish_day([@deal.yesterday])[1..])
+  var text = "Deals:"
+  for Entry { trade, calls_made } in @deals {
+    line = match trade {
+      :swap(offer) => swap_line(offer, days)
+      :sale(sale) => sale_line(sale)
+    }
+
+    text.add("\n  {time_of(calls_made)}  {line}")
   }
 
-  board
+  text
+}
+
+fn swap_line(offer: Offer, days: [List<Number>]) -> Text {
+  (from, to) = (names[Int(offer.from)], names[Int(offer.to)])
+  effects = Set.of(days.map(calls => {
+    (given, wanted) = (wait_among(calls, offer.given), wait_among(calls, offer.wanted))
+    if given == wanted { return "Neither saved any time." }
+    "{if given < wanted { to } else { from }} saved {(given - wanted).abs()} min."
+  }))
+
+  effect = if effects.keys() is [only] { only } else { "The saving isn't known yet." }
+  terms = "{offer.given.zero_pad(2)} for {offer.wanted.zero_pad(2)}"
+  "{from} gave {if offer.to is :you { "you" } else { to }} {terms}. {effect}"
 }
 
 fn Referee.follow_line(edit self) {
@@ -126,6 +160,7 @@ fn Referee.take_input(edit self) {
   match (typed.words().list(), @asked is not none or @is_bid_waiting) {
     (["board"], _) => @expect_text(@board())
     (["notes"], _) => @expect_text(notes.page(@stand_in(@your_purchases())))
+    (["ledger"], _) => @expect_text(@ledger())
     (["help"], _) => @expect_text(command.help)
     (["quit"], _) => @expect_text("You walk out of the office.")
     (["dance"], _) => @expect_text("I didn't follow that. Tickets run from 00 to 99. Try help.")
@@ -173,7 +208,10 @@ fn Referee.offer(self, from: Seat, given: Number, wanted: Number, to: Seat) -> O
   Offer { from, given, to, wanted }
 }
 
-fn Referee.swap(edit self, offer: Offer) { @holders.swap(offer.given, offer.wanted) }
+fn Referee.swap(edit self, offer: Offer) {
+  @holders.swap(offer.given, offer.wanted)
+  @deals.push(Entry { trade: :swap(offer), calls_made: @calls.size })
+}
 
 fn Referee.hear_your_answer(edit self, accepts: Bool) {
   line = @next_line()
@@ -216,6 +254,7 @@ fn Referee.record(edit self, sale: Sale) {
   edit notebook = @notebooks[Int(sale.buyer)]
   notebook = notebook.knowing(sale.slot, @deal.rule.step(sale.slot))
   @sales.push(sale)
+  @deals.push(Entry { trade: :sale(sale), calls_made: @calls.size })
 }
 
 fn Referee.possibilities(self, seat: Seat, slot: Slot) -> Int {
@@ -284,6 +323,29 @@ fn Referee.check_closing(self, seed: Int) {
   expect lines.last_items(7)
     == [heading] + ranked.map(seat => @score_line(seat)) + ["", verdict(winners)]
   expect Seat.all.sum(seat => @total(seat)) == 1340
+
+  workings_end = lines.find(@working_line(12)) else panic("the last call has its working")
+  between = @unread.reversed()[workings_end + 1..lines.size - 7].join("\n")
+  expect between == if @deals.is_empty() { "" } else { "\n{@ledger()}\n" }
+  expect not between.contains("isn't known")
+  for seat in Seat.all {
+    expect saved_in(between, seat) == 335 - @total(seat) + @paid(seat)
+  }
+}
+
+// Adds up a printed ledger: what the seat saved, less what others saved in swaps with it.
+fn saved_in(ledger: Str, seat: Seat) -> Int {
+  var saved = 0
+  for line in ledger.lower_ascii().lines() {
+    [_, from, "gave", to, _, "for", _, saver, "saved", amount, "min."] =
+      line.words().list() else continue
+    minutes = amount.to_int() else panic("a saving is a number")
+    if seat.name == from or seat.name == to {
+      saved += if seat.name == saver { minutes } else { -minutes }
+    }
+  }
+
+  saved
 }
 
 // A step that leaves the number alone shows a dot.
@@ -319,8 +381,10 @@ fn Referee.paid(self, seat: Seat) -> Int {
   paid[Int(seat)]
 }
 
-fn Referee.wait(self, ticket: Int) -> Int {
-  if @calls.find_where(call => call == ticket) is some(at) { 5 * (at + 1) } else { 90 }
+fn Referee.wait(self, ticket: Int) -> Int { wait_among(@calls, ticket) }
+
+fn wait_among(calls: [Number], ticket: Int) -> Int {
+  if calls.find_where(call => call == ticket) is some(at) { 5 * (at + 1) } else { 90 }
 }
 
 fn held_by(seat: Seat, holders: Holders) -> List<Int> {
