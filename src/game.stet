@@ -2,7 +2,7 @@
 import ./clerk { Clerk }
 import ./deal { Deal }
 import ./forecast { Forecast }
-import ./ledger { Entry }
+import ./ledger { Entry, Trade, sales_in }
 import ./notebook {
   Notebook, agree, calling, either_order, explaining, explaining_one_more, explains, having,
   having_one_more,
@@ -93,6 +93,10 @@ pub unique type Game {
   // So you can't run out of prices.
   claim known_slots(:you, @slots, @sales).all_distinct(slot => slot)
 
+  // No deal is struck from the ledger or changed, and its sales are just those that were made.
+  claim every method { (old @ledger).is_prefix_of(@ledger) }
+  claim sales_in(@ledger) == @sales
+
   // No offer is forgotten.
   claim every method { (old @heard).is_prefix_of(@heard) }
 
@@ -133,6 +137,7 @@ pub fn Game.new(deal: Deal) -> Game {
   claim result.clerk.shown == [deal.yesterday] and result.slots == deal.slots
   claim result.tickets.pending is none and result.heard.is_empty()
   claim result.sales.is_empty() and result.bid is none and result.will_shop == [false; 4]
+  claim result.ledger.is_empty()
 
   bystander = Notebook()
   proof filter_all(all_rules(), rule => explains(rule, [deal.yesterday]))
@@ -175,7 +180,7 @@ pub fn Game.call(edit self) -> Number {
   require not @clerk.is_closed(), @tickets.pending is none, @bid is none
   claim @tickets == old @tickets and @heard == old @heard
   claim @clerk.shown == (old @clerk).shown + [result]
-  claim has_same_sales(old self, self)
+  claim has_same_sales(old self, self) and @ledger == old @ledger
 
   before = copy @clerk.shown
   called = @clerk.call()
@@ -212,6 +217,11 @@ pub fn Game.offer(edit self, given: Number, wanted: Number) -> Exchange {
 
   claim if succeeds { is_by_consent(result, old self, self) } else { @tickets == old @tickets }
   claim if succeeds { is_recorded(result.offer, old self, self) } else { @heard == old @heard }
+  claim if succeeds and result.verdict is :accepts {
+    is_listed(:swap(result.offer), old self, self)
+  } else {
+    @ledger == old @ledger
+  }
 
   @ask_visitor(:you, given, wanted)
 }
@@ -231,6 +241,12 @@ pub fn Game.visitor_turn(edit self, seat: Seat) -> Turn {
   claim if result is :asked_you(offer) { offer.to == :you }
   claim if result is :asked_you(offer) | :asked_visitor(Exchange { offer, .. }) {
     (old self).wish_of(seat) == offer and is_recorded(offer, old self, self)
+  }
+
+  claim if result is :asked_visitor(Exchange { offer, verdict: :accepts }) {
+    is_listed(:swap(offer), old self, self)
+  } else {
+    @ledger == old @ledger
   }
 
   // Your tickets never move on a visitor's turn.
@@ -258,8 +274,9 @@ pub fn Game.answer(edit self, accepts: Bool) {
   claim @tickets.pending is none and @heard == old @heard and has_same_sales(old self, self)
   claim if accepts and (old @tickets).pending is some(offer) {
     is_swapped(offer, (old @tickets).holders, @tickets.holders)
+      and is_listed(:swap(offer), old self, self)
   } else {
-    @tickets.holders == (old @tickets).holders
+    @tickets.holders == (old @tickets).holders and @ledger == old @ledger
   }
 
   @settle(:you, accepts)
@@ -278,6 +295,7 @@ pub fn Game.buy(edit self, seller: Seat) -> Purchase {
       and result.sale.price == 5 + 5 * (old @sales).count(sale => sale.buyer == :you)
       and result.step == @clerk.secret().step(@slots[Int(seller)])
       and @sales == old @sales + [result.sale]
+      and is_listed(:sale(result.sale), old self, self)
   }
 
   // The seller goes shopping, and nobody else does.
@@ -315,6 +333,12 @@ pub fn Game.shop(edit self, seat: Seat) -> Shopping {
       and sale.price == 5
   }
 
+  claim if result is :bought(sale) {
+    is_listed(:sale(sale), old self, self)
+  } else {
+    @ledger == old @ledger
+  }
+
   // That was its one try, and selling to it sends nobody shopping.
   claim every other: Seat {
     @will_shop[Int(other)] == ((old @will_shop)[Int(other)] and other != seat)
@@ -338,9 +362,9 @@ pub fn Game.answer_bid(edit self, accepts: Bool) {
   claim never panics
   claim has_same_swaps(old self, self) and @bid is none and @will_shop == old @will_shop
   claim if accepts and old @bid is some(sale) {
-    @sales == old @sales + [sale]
+    @sales == old @sales + [sale] and is_listed(:sale(sale), old self, self)
   } else {
-    @sales == old @sales
+    @sales == old @sales and @ledger == old @ledger
   }
 
   sale = @bid.take() else panic("a bid is waiting")
@@ -411,6 +435,11 @@ spec fn is_by_consent(exchange: Exchange, before: Game, after: Game) -> Bool {
 // Says that the record has gained this offer, with the time when it was made, and no other.
 spec fn is_recorded(offer: Offer, before: Game, after: Game) -> Bool {
   after.heard == before.heard + [Heard { offer, calls_made: before.clerk.calls_made() }]
+}
+
+// Says that the ledger has gained this deal, with the time when it was made, and no other.
+spec fn is_listed(trade: Trade, before: Game, after: Game) -> Bool {
+  after.ledger == before.ledger + [Entry { trade, calls_made: before.clerk.calls_made() }]
 }
 
 spec fn has_same_sales(before: Game, after: Game) -> Bool {

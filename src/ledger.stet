@@ -7,3 +7,7 @@ pub type Trade = swap(Offer) | sale(Sale)
 
 // A deal that was made after this many calls.
 pub data Entry { trade: Trade, calls_made: Int }
+
+pub spec fn sales_in(entries: [Entry]) -> [Sale] {
+  entries.filter_map(entry => if entry.trade is :sale(sale) { some(sale) } else { none })
+}
