@@ -2,14 +2,16 @@
 import ./clerk { Clerk }
 import ./deal { Deal }
 import ./forecast { Forecast }
-import ./ledger { Entry, Trade, sales_in }
+import ./ledger { Entry, Trade, leads_to, sales_in }
 import ./notebook {
   Notebook, agree, calling, either_order, explaining, explaining_one_more, explains, having,
   having_one_more,
 }
 import ./rule { Number, Rule, Slot, Step, all_rules }
 import ./sales { Sale, purchases, visitors_price, your_prices }
-import ./tickets { Offer, Seat, Tickets, can_offer, is_about, is_between_owners, is_swapped }
+import ./tickets {
+  Holders, Offer, Seat, Tickets, can_offer, is_about, is_between_owners, is_swapped,
+}
 import ./visitor { Heard, Room, Verdict }
 
 type Notebooks = List<Notebook> where it.size == 4
@@ -18,6 +20,7 @@ type Notebooks = List<Notebook> where it.size == 4
 pub unique type Game {
   pub readonly clerk: Clerk,
   pub readonly tickets: Tickets,
+  pub readonly dealt: ProofOnly<Holders>,
   pub readonly slots: [Slot; 4],
   pub readonly your_step: Step,
   notebooks: Notebooks,
@@ -97,6 +100,10 @@ pub unique type Game {
   claim every method { (old @ledger).is_prefix_of(@ledger) }
   claim sales_in(@ledger) == @sales
 
+  // Its swaps account for where every ticket is.
+  claim every method { @dealt == old @dealt }
+  claim leads_to(@dealt, @ledger, @tickets.holders)
+
   // No offer is forgotten.
   claim every method { (old @heard).is_prefix_of(@heard) }
 
@@ -137,7 +144,7 @@ pub fn Game.new(deal: Deal) -> Game {
   claim result.clerk.shown == [deal.yesterday] and result.slots == deal.slots
   claim result.tickets.pending is none and result.heard.is_empty()
   claim result.sales.is_empty() and result.bid is none and result.will_shop == [false; 4]
-  claim result.ledger.is_empty()
+  claim result.ledger.is_empty() and result.dealt == deal.holders
 
   bystander = Notebook()
   proof filter_all(all_rules(), rule => explains(rule, [deal.yesterday]))
@@ -156,6 +163,7 @@ pub fn Game.new(deal: Deal) -> Game {
   Game {
     clerk: Clerk(deal.rule, deal.yesterday),
     tickets: Tickets(deal.holders),
+    dealt: proof_only(deal.holders),
     slots: deal.slots,
     your_step: deal.rule.step(deal.slots[Int(Seat.you)]),
     notebooks: deal.slots.map(slot => bystander.knowing(slot, deal.rule.step(slot))),

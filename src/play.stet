@@ -30,6 +30,7 @@ pub fn play(seed: Int) {
       and rule == first.rule
       and ended.clerk.secret() == rule
       and dealt == first.holders
+      and dealt == ended.dealt
   }
 
   claim Deal.new.calls.size <= 1 and Game.new.calls.size <= 1

@@ -1,7 +1,8 @@
 // Who waited how long, and who won.
+import ./ledger { Entry, leads_to, undone }
 import ./rule { History }
 import ./sales { Sale, net_paid }
-import ./tickets { Holders, Seat, Tickets }
+import ./tickets { Holders, Offer, Seat, Tickets, is_between_owners }
 import ./waiting
 
 pub fn total(seat: Seat, holders: Holders, sales: [Sale], day: History) -> Int {
@@ -83,6 +84,55 @@ proof fn payments_cancel(sales: [Sale]) {
     == 0
 
   if sales.size > 0 { payments_cancel(sales[..sales.size - 1]) }
+}
+
+// What a player saved in the ledger's swaps, less what others saved in swaps with them, is their
+// "saved by swaps".
+pub proof fn ledger_adds_up(
+  seat: Seat,
+  dealt: Holders,
+  entries: [Entry],
+  holders: Holders,
+  day: History,
+) {
+  require leads_to(dealt, entries, holders)
+  claim true_waits(seat, dealt, day) - true_waits(seat, holders, day)
+    == entries.sum(entry => gain(seat, entry, day))
+
+  if entries.last() is some(last) {
+    earlier = entries[..entries.size - 1]
+    match last.trade {
+      :sale(_) => ledger_adds_up(seat, dealt, earlier, holders, day)
+      :swap(offer) => {
+        ledger_adds_up(seat, dealt, earlier, undone(offer, holders), day)
+        swap_moves_two_waits(seat, offer, holders, day, 100)
+      }
+    }
+  }
+}
+
+proof fn swap_moves_two_waits(seat: Seat, offer: Offer, after: Holders, day: History, end: Int) {
+  require 0 <= end <= 100, is_between_owners(offer, undone(offer, after))
+
+  spec given = if offer.given < end { waiting.minutes(offer.given, day) } else { 0 }
+  spec wanted = if offer.wanted < end { waiting.minutes(offer.wanted, day) } else { 0 }
+  claim waits_below(end, seat, undone(offer, after), day) - waits_below(end, seat, after, day)
+    == if seat == offer.from {
+      given - wanted
+    } else if seat == offer.to {
+      wanted - given
+    } else {
+      0
+    }
+
+  if end > 0 { swap_moves_two_waits(seat, offer, after, day, end - 1) }
+}
+
+// What the seat saved by a deal, or minus what the other side saved.
+spec fn gain(seat: Seat, entry: Entry, day: History) -> Int {
+  :swap(offer) = entry.trade else return 0
+  saving = waiting.minutes(offer.given, day) - waiting.minutes(offer.wanted, day)
+  if seat == offer.from { saving } else if seat == offer.to { -saving } else { 0 }
 }
 
 spec fn true_total(seat: Seat, holders: Holders, sales: [Sale], day: History) -> Int {
