@@ -2,7 +2,7 @@
 import unicode
 import ./forecast { Forecast }
 import ./game { Game, look_alike, notebooks_match }
-import ./rule { Number, Rule, Slot, calls_per_day }
+import ./rule { History, Number, Rule, Slot, calls_per_day }
 import ./sales { Sale, net_paid, purchases, your_prices }
 import ./score
 import ./tickets { Holders, Offer, Seat }
@@ -119,6 +119,27 @@ fn receipt(sale: Sale) -> Text {
 // Lists the deals so far. The savings come from your notebook, since the true waits would give
 // away calls that are still to come.
 pub fn ledger(game: Game) -> Text {
+  // A saving is given whenever your notes settle it, and it's what each of their rules makes it.
+  claim before swap_receipt(offer, saving) {
+    rules = game.your_notebook().candidates
+    match saving {
+      some(minutes) => every rule in rules { minutes == saving_by(rule, offer, game.clerk.shown) }
+      none => any rule in rules {
+        saving_by(rule, offer, game.clerk.shown) != saving_by(rules[0], offer, game.clerk.shown)
+      }
+    }
+  }
+
+  // So it's never wrong, and at closing time none is missing.
+  claim before swap_receipt(offer, saving) {
+    day = game.clerk.shown
+    if game.clerk.is_closed() {
+      saving == waiting.minutes(offer.given, day) - waiting.minutes(offer.wanted, day)
+    } else {
+      saving is none or saving == saving_by(game.clerk.secret(), offer, day)
+    }
+  }
+
   if game.ledger.is_empty() { return "No deals yet." }
 
   forecast = Forecast(game.your_notebook(), game.clerk.shown)
@@ -132,6 +153,12 @@ pub fn ledger(game: Game) -> Text {
   })
 
   "Deals:\n{lines.join("\n")}"
+}
+
+// What a swap saves the player who offered it, if the rest of the day goes by this rule.
+spec fn saving_by(rule: Rule, offer: Offer, shown: History) -> Int {
+  day = rule.finish_day(shown)
+  waiting.minutes(offer.given, day) - waiting.minutes(offer.wanted, day)
 }
 
 // `saving` is the minutes that the swap saved the player who offered it, if that's known.
@@ -158,6 +185,15 @@ pub proof fn screens_keep_secrets(a: Game, b: Game) {
   prove identical(a.your_notebook(), b.your_notebook())
   prove a.your_step == b.your_step
   prove known_steps(a) == known_steps(b)
+}
+
+// Nor does the ledger, if the same deals were made.
+pub proof fn ledger_keeps_secrets(a: Game, b: Game) {
+  require look_alike(a, b, :you), a.ledger == b.ledger
+  claim ledger(a) == ledger(b)
+
+  notebooks_match(a, b, :you)
+  prove identical(a.your_notebook(), b.your_notebook())
 }
 
 // Reveals the rule, how it made each call, any deals and everyone's total. The game's number is as
