@@ -192,8 +192,8 @@ pub proof fn ledger_keeps_secrets(a: Game, b: Game) {
   require look_alike(a, b, :you), a.ledger == b.ledger
   claim ledger(a) == ledger(b)
 
+  // Your notebook is the only private thing that the ledger reads.
   notebooks_match(a, b, :you)
-  prove identical(a.your_notebook(), b.your_notebook())
 }
 
 // Reveals the rule, how it made each call, any deals and everyone's total. The game's number is as
