@@ -31,6 +31,12 @@ done
 check_game
 [ "$(grep -c '^You pay' out)" -eq 1 ]
 
+# Asking for the ledger 10,000 times before the first call never tells you what a swap saved.
+{ echo '91 93'; yes ledger | head -n 10000; } | "$PROGRAM" --seed 1 > out
+check_game
+[ "$(grep -c "You gave Ada 91 for 93. The saving isn't known yet." out)" -eq 10000 ]
+[ "$(grep -c 'You gave Ada 91 for 93. You saved 30 min.' out)" -eq 1 ]
+
 # The same seed and the same lines give the same game.
 echo '91 93' | "$PROGRAM" --seed 1 > out
 echo '91 93' | "$PROGRAM" --seed 1 | cmp - out
@@ -44,6 +50,7 @@ awk 'BEGIN {
   }
 }' | "$PROGRAM" --seed 2 > out
 check_game
+[ "$(grep -c ' gave ' out)" -eq "$(grep -c 'Deal!' out)" ]
 
 # A line of ten megabytes is just a line that makes no sense.
 head -c 10000000 /dev/zero | tr '\0' 7 | "$PROGRAM" --seed 3 > out
