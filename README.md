@@ -7,7 +7,7 @@ Between calls, anyone can offer to swap a ticket for another, and you can buy a 
 
 A ticket costs you the minutes until it's called, or 90 if it never is. Your total is those waits, plus
 minutes that you paid for steps, less minutes that you received. At closing time the rule is revealed
-with everyone's total, and the lowest wins.
+with the day's deals and everyone's total, and the lowest wins.
 
 ## Playing
     stet build
@@ -22,6 +22,7 @@ with everyone's total, and the lowest wins.
 | Enter, or `wait` | wait for the next call |
 | `notes` | see which rules still fit your steps and the calls, and what they predict for each ticket |
 | `board` | see the tickets, the calls so far, your steps and the sales |
+| `ledger` | see every swap and sale so far, and who saved time by each swap, once your notes settle that |
 | `sit` | swap no more, and wait until closing time |
 | `help`, `quit` | list the commands, or leave |
 
@@ -56,8 +57,8 @@ Only a player with a computer can fully exploit either of these, so both are lef
   differ in steps that it wasn't told and hasn't bought. It shops for the same step in both, makes the
   same offer, and gives the same answer to any offer.
 - In two such games that differ in steps that you weren't told and haven't bought, you get the same
-  welcome, board, notes and announcement of the latest call. That no other line gives a step away is
-  only tested.
+  welcome, board, notes and announcement of the latest call, and the same ledger if the same deals were
+  made at the same times. That no other line gives a step away is only tested.
 - Those two proofs don't cover what can be worked out from the tickets, which are dealt by the rule,
   or from the visitors' offers, answers and shopping. Those can give away a lot: see "Two limits".
 
@@ -90,6 +91,17 @@ Only a player with a computer can fully exploit either of these, so both are lef
 - Buying, shopping and answering can't crash the game, provided that the last offer was answered.
 - Reading a line as `buy NAME`, and the wording of the whisper, questions and sales, are only tested.
 
+**The ledger**
+- Each swap and sale is recorded once, in order, with the number of calls made by then, and is never
+  changed. Nothing else is recorded, so no offer that was refused or is still waiting.
+- A swap's saving is worked out just when every rule in your notes makes it the same, and it's then the
+  true one. At closing time every swap has its saving.
+- What a player saved in the recorded swaps, less what others saved in swaps with them, is the waits of
+  the tickets that they were dealt less those of the ones that they end with, or "saved by swaps".
+- Printing each deal with its time, names and saving, reading a line as `ledger`, and the ledger's place
+  at closing time are only tested. So is that looking at it changes nothing, though the compiler
+  checks that the code which shows it can't edit the game.
+
 **The score**
 - A ticket waits five minutes for each call up to its own, or 90 if it's never called. A player's total
   counts each ticket that they hold once, plus what they paid for steps, less what they received. The
@@ -102,9 +114,9 @@ Only a player with a computer can fully exploit either of these, so both are lef
 - The deal gives everyone the same total and a different step, and every step changes some call.
 - Visitors choose sensible offers, and grow suspicious of eager ones.
 - What's printed. A referee (src/referee.tests) follows whole games with random deals and input, and
-  keeps its own count of who holds, knows and has paid what, and of who should shop for which step. It
-  accounts for every line up to the last call, and then checks the game's number, the revealed rule
-  and its workings, each player's total and the winner.
+  keeps its own count of who holds, knows and has paid what, of the deals, and of who should shop for
+  which step. It accounts for every line up to the last call, and then checks the game's number, the
+  revealed rule and its workings, the ledger, each player's total and the winner.
   The board and the figures in the notes are checked in random games too. The notes' lists of possible
   steps, and most of the spacing, are checked in game 1 alone.
 
