@@ -43,71 +43,79 @@ Only a player with a computer can fully exploit either of these, so both are lef
   in about 83% of games.
 
 ## What's proved
+The proofs are about the game's own records. Two jobs are only tested, for every rule below: working out
+which command a line is, and printing the right words and figures.
+
+A player's *notebook* is the list of rules that they still think possible, and `notes` shows yours.
+The *bystander* is an imaginary onlooker who was told no step.
+
 **The clerk**
 - The rule never changes during a game, every call follows it, and no number is called twice. The
   clerk always finds a number to call. The rule that's revealed is the one that the game began with.
-  The steps' arithmetic and their wording are only tested.
+- The step that you're told comes from that rule, and the four steps together make up all of it.
+  That the clerk does just what each step says is only tested.
 
 **What each player knows**
-- The step that you're told is true, and the four steps together make up the whole rule. That each
-  one's number is the one that the clerk uses for it is only tested.
-- Each player's candidates are exactly the rules that fit their own step, those that they bought and
-  the calls so far. So the true rule is always among them. The bystander's go by the calls alone.
-- A visitor can't peek. Take two games with the same calls, tickets, offers and sales so far, which
-  differ in steps that it wasn't told and hasn't bought. It shops for the same step in both, makes the
-  same offer, and gives the same answer to any offer.
-- In two such games that differ in steps that you weren't told and haven't bought, you get the same
-  welcome, board, notes and announcement of the latest call, and the same ledger if the same deals were
-  made at the same times. That no other line gives a step away is only tested.
-- Those two proofs don't cover what can be worked out from the tickets, which are dealt by the rule,
-  or from the visitors' offers, answers and shopping. Those can give away a lot: see "Two limits".
+- Each notebook has exactly the rules that fit the player's own step, any that they bought, and the
+  calls so far. So it always has the true rule. The bystander's goes by the calls alone.
+- A visitor can't peek. Given the same calls, tickets, offers and sales so far, a step that it wasn't
+  told and hasn't bought makes no difference to what it offers, accepts or shops for.
+- Nor can you. Given all that, and the same deals at the same times, a step that you weren't told and
+  haven't bought makes no difference to your welcome, board, notes or ledger, or to how a call is
+  announced. That no other line gives it away is only tested.
+- A step can still be worked out from the tickets, which are dealt by the rule, or from the visitors'
+  offers, answers and shopping. Those can give away a lot: see "Two limits".
 
 **Tickets and swaps**
 - Each ticket has one holder. None appears or vanishes, and a called ticket stays where it is.
 - Tickets move only in a swap that one owner offered and the other accepted, and then just those two
   move.
 - An offer of yours is the swap that you just typed, and is made once. A visitor's offer to you goes
-  through only if you say yes to the question about that very offer. Reading a line as a yes or as
-  two numbers, and the question's wording, are only tested.
+  through only if you say yes to the question about that very offer.
 - A visitor offers only its own ticket for someone else's, and never one that has been called.
 - Every offer is remembered, and a visitor never asks about a pair of tickets that has come up before.
-- Each earlier offer that the asker has made about either ticket counts as eagerness. How much warier
-  that makes a visitor is only tested.
-- A visitor never accepts a swap that its own forecast says is a loss. The forecast is only tested,
-  and so is that visitors make and accept any offers at all.
-- Choosing, making or judging an offer can't crash the game, provided that the last one was answered.
+- Visitors distrust eager offers. All that's proved here is that their count of eagerness includes each
+  earlier offer that the asker made about either ticket. That other pestering counts too, and that the
+  count affects a visitor's answer at all, are only tested.
+- A visitor never accepts a swap that it expects to lose by. How it estimates a ticket's wait is only
+  tested, and so is that visitors make and accept any offers at all.
 
 **Buying and selling steps**
 - A step that's sold is the true one, and goes into the buyer's notebook and no other. It comes from
   the player who was told it, and nobody pays for a step that they were told or have already bought.
 - A purchase of yours is the one that you just typed, and is made once, for 5, then 10, then 15 minutes.
-  A visitor always sells, unless your notes leave just one possibility, and then nothing changes.
+  On your move a visitor always sells, unless your notes already show its step, and then nothing changes.
 - A visitor shops only after selling to you, gets one try just before it chooses a ticket offer, and
   pays 5 minutes. It asks for the step with the most possibilities in its own notebook, the earlier on
-  a tie, and for nothing if all are settled. That every visitor gets its turn is only tested.
+  a tie, and for nothing if it knows them all. That every visitor gets its turn is only tested.
 - Your step is sold only if you say yes to the question about that very offer.
 - Each sale is recorded once and never undone, and nothing else is recorded as one. A sale moves no
   ticket, and doesn't count as an eager offer.
-- Buying, shopping and answering can't crash the game, provided that the last offer was answered.
-- Reading a line as `buy NAME`, and the wording of the whisper, questions and sales, are only tested.
 
 **The ledger**
 - Each swap and sale is recorded once, in order, with the number of calls made by then, and is never
-  changed. Nothing else is recorded, so no offer that was refused or is still waiting.
-- A swap's saving is worked out just when every rule in your notes makes it the same, and it's then the
-  true one. At closing time every swap has its saving.
-- What a player saved in the recorded swaps, less what others saved in swaps with them, is the waits of
-  the tickets that they were dealt less those of the ones that they end with, or "saved by swaps".
-- Printing each deal with its time, names and saving, reading a line as `ledger`, and the ledger's place
-  at closing time are only tested. So is that looking at it changes nothing, though the compiler
-  checks that the code which shows it can't edit the game.
+  changed. Nothing else is recorded, so no offer that was refused or is still waiting. That the printed
+  ledger has a line for each record is only tested.
+- The ledger works out a swap's saving just when every rule in your notebook agrees on it, and it's then
+  the true saving. At closing time it can work them all out.
+- The recorded swaps add up. What a player saved in them, less what others saved in swaps with that
+  player, is how much less their final tickets wait than the ones that they were dealt.
+- That looking at the ledger changes nothing is only tested, though the code that shows it can't edit
+  the game.
 
 **The score**
 - A ticket waits five minutes for each call up to its own, or 90 if it's never called. A player's total
   counts each ticket that they hold once, plus what they paid for steps, less what they received. The
-  winners are just those with the lowest total. Printing the totals and the winners is only tested.
+  winners are just those with the lowest total.
 - Whatever is swapped or sold, the four totals add up to the waits of the tickets that were dealt.
   That the deal makes those 1,340 is only tested.
+- That the closing table uses those totals and winners is only tested. So is its "saved by swaps"
+  column, which it works out for itself.
+
+**Crashes**
+- Making an offer, a visitor's choosing or judging one, and buying or selling a step can't crash the
+  game, provided that the last offer was answered. That isn't proved of the rest, such as dealing,
+  printing, or taking your answer to a ticket offer. See "What's checked as the game runs".
 
 ## What's only tested
 - Each step does the arithmetic that its description says.
