@@ -25,3 +25,29 @@
 4. **Free offers can give away the steps that are for sale.** Trying every swap before the first call, and
    noting only which got "No, thank you", revealed all three visitors' steps in 143 of games 1 to 200,
    including game 1. Buying them costs 30 minutes.
+
+## 2027-01-09, at 1da7f18: no bug found
+**What I tried**, all on the built program, and where the review above didn't look:
+- The visitors' own moves. 3,000 games (10000 to 12999) played live through pipes, against a separate model
+  in Python. It agreed on all 108,000 turns: when a visitor passes, which swap it offers (30,200), and which
+  step it shops for, and from whom (3,855).
+- Rounding. I worked out 180,590 answers in exact fractions. No visitor refused a sure gain or took an
+  expected loss. Counting in whole seconds tipped 15 borderline answers, and let through 46 offers that look
+  bad to a bystander by under a second. I don't count those as bugs.
+- The deal, in 30,000 random games: equal hands, every step changes a call, and two change none in the first
+  half. No two games were the same. 300 games with no `--seed` each replayed exactly from the number shown.
+- 2,000 games played to win by the notes, which reach hands with all five tickets served. Buying pays: with
+  0, 1, 2 and 3 steps bought, my total averaged 324, 316, 314 and 306 minutes.
+- The first six cases of the earlier ticket, "Buy and sell steps for minutes".
+- At a terminal: Ctrl-C, stopping and resuming in mid-line, a resize signal, a hang-up, non-blocking input,
+  Ctrl-D in mid-line and an arrow key. A folder as input.
+
+**For the owner to decide.** None breaks a stated rule. The four gaps above still stand.
+1. **A visitor may pay for a step that can't help it.** In game 90, refuse every offer, wait for four calls,
+   and type `buy ada` and Enter. Ada offers 5 min for your step, though the three rules left in her notebook
+   all make the same calls for the rest of the day. That was so in 25 of the 3,855 tries at shopping. It's
+   what the ticket asked for, since she counts a step's possibilities and not its use.
+2. **`buy from ada` is answered with "Buy from Ada, Boris or Cleo."**, which reads as an instruction to type
+   just that. Only `buy ada` works. Nothing is charged.
+3. **After any sale, the closing table is 92 columns wide**, so each player's row wraps in an 80-column
+   terminal. Try `buy ada` and `sit` in game 1. With no sale it's 76.
