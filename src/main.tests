@@ -336,6 +336,29 @@ test "the help lists the ledger" with scenarios {
   expect_lines("help\nquit\n", ["  ledger      list the swaps and sales so far"])
 }
 
+// Refuses every offer until it's your move after this many calls. A spare "no" does nothing.
+fn refusing_for(calls: Size) -> Text { "{"no\nno\nno\nwait\n".repeat(calls)}no\nno\nno\n" }
+
+// In game 59 the jump and the skip have changed no call by 4:55, so both have to change the last.
+test "the notes leave out a last call that would leave a step idle all day" with scenarios {
+  input = "{refusing_for(11)}notes\nbuy cleo\nsit\n"
+  expect_lines(
+    input,
+    expected: [
+      "4:55  Now serving 73. Nobody stirs.",
+      "Just 1 rule fits your step and the calls so far.",
+      "  jump  halve if it starts with 8",
+      "The next call: 41 (100%)",
+      "You already know Cleo's step.",
+    ],
+    seed: 59,
+  )
+
+  with_tool(() => {
+    expect run_command("--seed 59", input: input).stdout.contains(" 41 (60/60)")
+  })
+}
+
 // Types ahead, so that any kind of line may meet either prompt. Half are swaps of dealt tickets.
 fn random_input(deal: Deal, seed: Int) -> Text {
   var rng = random.new(seed), input = ""
