@@ -30,6 +30,16 @@ pub fn after_each_step(rule: Rule, shown: [Number], without: Slot? = none) -> [I
   }
 }
 
+// Says whether each step, if it were left out of just one of the day's calls, could change that
+// call.
+pub fn needs_every_step(rule: Rule, day: [Number]) -> Bool {
+  Slot.all.all(slot => {
+    List
+      .filled_by(12, at => at + 1)
+      .any(call => next(rule, day[..call], without: slot) != day[call])
+  })
+}
+
 fn number_of(digits: [Char]) -> Int {
   "{digits[0]}{digits[1]}".to_int() else panic("two digits are a number")
 }

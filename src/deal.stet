@@ -9,13 +9,15 @@ const hopeless_per_player = 3
 pub data Deal { rule: Rule, yesterday: Number, slots: [Slot; 4], holders: Holders }
 
 pub fn Deal.new(seed: Int) -> Deal {
+  claim result.rule.needs_every_step(result.yesterday)
+
   var rng = random.new(seed)
   loop {
     rule = random_rule(edit rng)
     yesterday = rng.below(100)
-    day = rule.finish_day([yesterday])
-    if not is_lively(rule, day) { continue }
+    if not is_lively(rule, yesterday) { continue }
 
+    day = rule.finish_day([yesterday])
     var slots: [Slot; 4] = [:add, :flip, :jump, :skip]
     rng.shuffle(edit slots)
     return Deal { rule, yesterday, slots, holders: hand_out(day, edit rng) }
@@ -34,18 +36,10 @@ fn random_rule(edit rng: Rng) -> Rule {
 
 // A day is worth playing if every player's step matters, and two of the steps stay out of sight for
 // its first half. Otherwise the calls give the rule away at once, and nobody has a reason to swap.
-fn is_lively(rule: Rule, day: History) -> Bool {
+fn is_lively(rule: Rule, yesterday: Number) -> Bool {
+  day = rule.finish_day([yesterday])
   first_half = day[..=calls_per_day / 2]
-  slots_used(rule, day).size == Slot.all.size and slots_used(rule, first_half).size <= 2
-}
-
-fn slots_used(rule: Rule, shown: [Number]) -> Set<Slot> {
-  var used = Set<Slot>()
-  for call in 1..shown.size {
-    used.extend(Slot.all.filter(slot => rule.needs(slot, shown[..call])))
-  }
-
-  used
+  rule.needs_every_step(yesterday) and rule.slots_used(first_half).size <= 2
 }
 
 // Everyone gets an early call, the call that's as far from the end of the day, and some hopeless

@@ -43,14 +43,10 @@ test "a seed always gives the same deal, and seeds differ" {
 
 test "a step counts as used once it has changed a call" {
   rule = Rule { stride: 7, ending: 3, tens: 6, scale: :halve, divisor: 5 }
-  expect slots_used(rule, [11, 18]) == Set.of([Slot.add])
-  expect slots_used(rule, [16, 32]) == Set.of([Slot.add, :flip])
-  expect slots_used(rule, [26, 33]) == Set.of([Slot.add])  // 33 is its own reverse.
-  expect slots_used(rule, [54, 31]) == Set.of([Slot.add, :jump, :skip])
-}
-
-fn starts_lively(rule: Rule, yesterday: Number) -> Bool {
-  is_lively(rule, rule.finish_day([yesterday]))
+  expect Set.of(rule.slots_used([11, 18])) == Set.of([Slot.add])
+  expect Set.of(rule.slots_used([16, 32])) == Set.of([Slot.add, :flip])
+  expect Set.of(rule.slots_used([26, 33])) == Set.of([Slot.add])  // 33 is its own reverse.
+  expect Set.of(rule.slots_used([54, 31])) == Set.of([Slot.add, :jump, :skip])
 }
 
 test "a day isn't lively if someone's step changes no call" {
@@ -64,10 +60,10 @@ test "a day isn't lively if someone's step changes no call" {
     // 21 is reversed to 12. Left alone it would be halved to 10, and both count up to 20.
     (Rule { stride: 6, ending: 1, tens: 2, scale: :halve, divisor: 7 }, 10),
   )
-  expect not starts_lively(rule, yesterday)
+  expect not is_lively(rule, yesterday)
 }
 
 test "a day isn't lively if a third step shows in its first half" {
   // The fifth call halves 39 to 19, which has been called, and then skips 20.
-  expect not starts_lively(Rule { stride: 10, ending: 7, tens: 3, scale: :halve, divisor: 4 }, 89)
+  expect not is_lively(Rule { stride: 10, ending: 7, tens: 3, scale: :halve, divisor: 4 }, 89)
 }

@@ -71,9 +71,11 @@ pub unique type Game {
     }
   }
 
-  // The bystander's has just the rules that would have made the same calls.
+  // The bystander's has just the rules that would have made the same calls, and in which every step
+  // changes a call by closing time.
   claim every rule: Rule {
-    @bystander.candidates.has(rule) == explains(rule, @clerk.shown)
+    @bystander.candidates.has(rule)
+      == (explains(rule, @clerk.shown) and rule.needs_every_step(@clerk.shown[0]))
   }
 
   // The same goes for the rules' order and how often each is listed, which a forecast could notice.

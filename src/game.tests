@@ -1,4 +1,5 @@
 import random
+import ./by_hand
 
 // Plays a whole game in which you make and answer offers at random, and follows the tickets with a
 // plain map that changes only when both owners were heard to agree.
@@ -151,6 +152,31 @@ test "each visitor has one turn before each call, and they take turns at going f
     expect game.turn_order().sorted_by(seat => Int(seat)) == [:ada, :boris, :cleo]
     expect game.turn_order()[0] == Seat.all[1 + call % 3]
     _ = game.call()
+  }
+}
+
+test "all day, each notebook has just the rules that fit and whose steps all change a call" (
+  seed: Int,
+) {
+  set_time_limit(120s)
+  deal = Deal(seed)
+  var game = Game(deal)
+  var fitting = all_rules().filter(rule => {
+    by_hand.needs_every_step(rule, rule.finish_day([deal.yesterday]))
+  })
+
+  loop {
+    expect game.bystander.candidates.size == fitting.size
+    expect game.bystander.candidates == fitting and fitting.has(deal.rule)
+    for at, slot in deal.slots {
+      expect game.notebooks[at].candidates
+        == fitting.filter(rule => rule.step(slot) == deal.rule.step(slot))
+    }
+
+    if game.clerk.is_closed() { break }
+    shown = copy game.clerk.shown
+    called = game.call()
+    fitting.retain(rule => by_hand.next(rule, shown) == called)
   }
 }
 

@@ -74,9 +74,28 @@ pub fn Rule.finish_day(self, shown: History) -> History {
   day
 }
 
+// Says whether each step changes at least one call in the day that follows yesterday's number.
+pub fn Rule.needs_every_step(self, yesterday: Number) -> Bool {
+  @slots_used(@finish_day([yesterday])).size == Slot.all.size
+}
+
+// The slots whose steps changed at least one of these calls.
+pub fn Rule.slots_used(self, shown: [Number]) -> List<Slot> {
+  require shown.size <= calls_per_day + 1
+
+  var used = List<Slot>()
+  for call in 1..shown.size {
+    for slot in Slot.all {
+      if not used.has(slot) and @needs(slot, shown[..call]) { used.push(slot) }
+    }
+  }
+
+  used
+}
+
 // Says whether the next call would be another number without this step. A step can change a number
 // and still not be needed, since counting up may lead to the same call.
-pub fn Rule.needs(self, slot: Slot, shown: [Number]) -> Bool {
+fn Rule.needs(self, slot: Slot, shown: [Number]) -> Bool {
   require 1 <= shown.size <= calls_per_day
 
   Working { added, flipped, jumped, called } = @work_out(shown)
