@@ -9,7 +9,8 @@
 ## Rules that must always hold
 1. The clerk's rule is fixed before play, and every call follows it.
 2. No number is called twice.
-3. No player's notebook ever loses the true rule, whatever anyone offers, refuses or buys.
+3. A notebook has exactly the rules that fit its owner's steps and the calls so far, and in which every
+   step changes a call. So it never loses the true rule, whatever anyone offers, refuses or buys.
 4. A swap happens only when both owners have agreed to that very swap.
 5. Each ticket has one holder. No ticket appears or vanishes, and a called ticket stays where it is.
 6. A computer visitor acts only on its own step, any step that it bought, and what everyone can see.
@@ -26,6 +27,7 @@
 ## Other rules that a player would notice
 - A rule always has the same four kinds of step, in the same order. Everyone knows who was told which.
 - Every step changes at least one call in the day, and two of them change none until its second half.
+  A step changes a call if that call would be another number without it, after the same earlier calls.
   Passing a number that has been on the board doesn't count as the skip's doing.
 - The game's number gives the rule away, so it's shown only at closing time, and not if you quit.
 - Yesterday's number starts the rule off. It's on no ticket, and is never called.

@@ -26,13 +26,16 @@ with the day's deals and everyone's total, and the lowest wins.
 | `sit` | swap no more, and wait until closing time |
 | `help`, `quit` | list the commands, or leave |
 
-For a quick win, try `echo 'swap 91 93' | tmp/main --seed 1`.
+For a quick win, try `echo 'swap 45 87' | tmp/main --seed 3`.
 
 - Offer tickets that look good to a bystander, but that your step says are poor. `notes` shows both.
 - A visitor who wants your ticket probably knows something. They think the same of you, and more so
   each time you pester them. Ada is the most trusting, and Cleo the least.
 - Buying a step can arm a rival. The seller then tries once to buy a step too, perhaps yours.
-- Eight of the twelve calls are on somebody's ticket. No notebook takes that into account, but you can.
+- Every notebook knows that each step changes at least one of the day's calls. But it ignores two other
+  facts, which you can use:
+  - The tickets. Eight of the twelve calls are on somebody's ticket, two in each hand that's dealt.
+  - That two of the steps change nothing in the day's first half.
 
 ## Two limits
 Only a player with a computer can fully exploit either of these, so both are left as they are.
@@ -57,7 +60,9 @@ The *bystander* is an imaginary onlooker who was told no step.
 
 **What each player knows**
 - Each notebook has exactly the rules that fit the player's own step, any that they bought, and the
-  calls so far. So it always has the true rule. The bystander's goes by the calls alone.
+  calls so far, and in which every step changes a call by closing time. The rule that's dealt is such a
+  rule, so every notebook always has it. The bystander's is the same, with no step known. Working out
+  whether a step changes a call is only tested.
 - A visitor can't peek. Given the same calls, tickets, offers and sales so far, a step that it wasn't
   told and hasn't bought makes no difference to what it offers, accepts or shops for.
 - Nor can you. Given all that, and the same deals at the same times, a step that you weren't told and
@@ -119,7 +124,8 @@ The *bystander* is an imaginary onlooker who was told no step.
 
 ## What's only tested
 - Each step does the arithmetic that its description says.
-- The deal gives everyone the same total and a different step, and every step changes some call.
+- The deal gives everyone the same total and a different step, and two of the steps change no call in
+  the day's first half.
 - Visitors choose sensible offers, and grow suspicious of eager ones.
 - What's printed. A referee (src/referee.tests) follows whole games with random deals and input, and
   keeps its own count of who holds, knows and has paid what, of the deals, and of who should shop for

@@ -5,7 +5,7 @@ import ./forecast { Forecast }
 import ./ledger { Entry, Trade, leads_to, sales_in }
 import ./notebook {
   Notebook, agree, calling, either_order, explaining, explaining_one_more, explains, having,
-  having_one_more,
+  having_one_more, needing_every_step,
 }
 import ./rule { Number, Rule, Slot, Step, all_rules }
 import ./sales { Sale, purchases, visitors_price, your_prices }
@@ -79,7 +79,8 @@ pub unique type Game {
   }
 
   // The same goes for the rules' order and how often each is listed, which a forecast could notice.
-  claim @bystander.candidates == explaining(all_rules(), @clerk.shown)
+  claim @bystander.candidates
+    == explaining(needing_every_step(all_rules(), @clerk.shown[0]), @clerk.shown)
   claim every seat: Seat {
     @notebooks[Int(seat)].candidates
       == having(@bystander.candidates, known_slots(seat, @slots, @sales), @clerk.secret())
@@ -142,14 +143,15 @@ pub type AlreadyKnown {}
 pub type Shopping = nothing | asked_you(Sale) | bought(Sale)
 
 pub fn Game.new(deal: Deal) -> Game {
+  require deal.rule.needs_every_step(deal.yesterday)
   claim result.clerk.secret() == deal.rule and result.tickets.holders == deal.holders
   claim result.clerk.shown == [deal.yesterday] and result.slots == deal.slots
   claim result.tickets.pending is none and result.heard.is_empty()
   claim result.sales.is_empty() and result.bid is none and result.will_shop == [false; 4]
   claim result.ledger.is_empty() and result.dealt == deal.holders
 
-  bystander = Notebook()
-  proof filter_all(all_rules(), rule => explains(rule, [deal.yesterday]))
+  bystander = Notebook().starting_from(deal.yesterday)
+  proof filter_all(bystander.candidates, rule => explains(rule, [deal.yesterday]))
   prove every seat: Seat {
     slot = deal.slots[Int(seat)]
     bystander.knowing(slot, deal.rule.step(slot)).candidates
@@ -211,7 +213,12 @@ pub fn Game.call(edit self) -> Number {
     )
   }
 
-  proof explaining_one_more(all_rules(), before, @clerk.shown, called)
+  proof explaining_one_more(
+    needing_every_step(all_rules(), before[0]),
+    before,
+    @clerk.shown,
+    called,
+  )
   called
 }
 
@@ -388,6 +395,10 @@ fn Game.sell(edit self, sale: Sale) -> Step {
   claim @sales == old @sales + [sale]
 
   spec known = known_slots(sale.buyer, @slots, @sales)
+  prove every rule in @notebooks[Int(sale.seller)].candidates {
+    rule.step(sale.slot) == @clerk.secret().step(sale.slot)
+  }
+
   step = @notebooks[Int(sale.seller)].settled_step(sale.slot) else panic("the seller was told it")
   @notebooks[Int(sale.buyer)] = @notebooks[Int(sale.buyer)].knowing(sale.slot, step)
   @sales.push(sale)

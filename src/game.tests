@@ -79,7 +79,8 @@ test "a visitor never asks about the same two tickets twice in a game" {
 // or bought, and the offers that were made aloud.
 test "every offer and answer in a game follows from the steps that the visitor knows" {
   deal = Deal(each(1..=4))
-  var game = Game(deal), heard = List<Heard>(), bystander = Notebook(), sales = List<Sale>()
+  var game = Game(deal), heard = List<Heard>(), sales = List<Sale>()
+  var bystander = Notebook().starting_from(deal.yesterday)
   if each(false, true) {
     for seller in [Seat.ada, :boris, :cleo] { sales.push(game.buy(seller).sale) }
   }
@@ -131,18 +132,16 @@ test "every offer and answer in a game follows from the steps that the visitor k
 }
 
 test "a visitor's opening offer doesn't depend on the steps that it wasn't told" (
-  other: Rule,
+  pick: Size,
   seat: Seat,
 ) {
   deal = Deal { ..Deal(1), slots: [:add, :flip, :jump, :skip] }
-  told = deal.rule
-  rule = match seat {
-    :you => Rule { ..other, stride: told.stride }
-    :ada => Rule { ..other, ending: told.ending }
-    :boris => Rule { ..other, tens: told.tens, scale: told.scale }
-    :cleo => Rule { ..other, divisor: told.divisor }
-  }
+  slot = deal.slots[Int(seat)]
+  others = all_rules().filter(rule => {
+    rule.step(slot) == deal.rule.step(slot) and rule.needs_every_step(deal.yesterday)
+  })
 
+  rule = others[pick % others.size]
   expect Game(Deal { ..deal, rule }).wish_of(seat) == Game(deal).wish_of(seat)
 }
 
@@ -190,7 +189,7 @@ test "a purchase tells you the true step, and changes no other notebook" (seed: 
   expect game.buy(seller) fails AlreadyKnown {}
 
   notebooks[0] = notebooks[0].knowing(slot, deal.rule.step(slot))
-  expect game.notebooks == notebooks and game.bystander == Notebook()
+  expect game.notebooks == notebooks and game.bystander == Notebook().starting_from(deal.yesterday)
   expect game.sales == [sale]
 }
 
@@ -230,8 +229,8 @@ test "the ledger has the deals in order, but no offer that was refused or is wai
 }
 
 test "a visitor's offer to you goes into the ledger only on your yes" {
-  var game = Game(Deal(20))
-  :asked_you(offer) = game.visitor_turn(:ada) else panic("Ada offers 80 for your 34")
+  var game = Game(Deal(6))
+  :asked_you(offer) = game.visitor_turn(:ada) else panic("Ada offers 17 for your 88")
   expect game.ledger.is_empty()
 
   accepts = each(false, true)

@@ -1,5 +1,6 @@
 // These tests play the real program on a simulated machine. In game 1 you hold 04 71 75 82 91, and
-// after the third call Boris offers you his hopeless 41 for your 82.
+// after the third call Boris offers you his 55 for your 04, and after the fourth his 93 for
+// your 82.
 import random
 import server/scenarios { CommandResult, becomes_true, run_command, start_command }
 import ./deal { Deal }
@@ -24,33 +25,49 @@ fn expect_lines(input: Str, expected: [Str], seed: Int = 1) {
   })
 }
 
-test "a good swap wins the game" with scenarios {
+// Refuses every offer until it's your move after this many calls. A spare "no" does nothing.
+fn refusing_for(calls: Size) -> Text { "{"no\nno\nno\nwait\n".repeat(calls)}no\nno\nno\n" }
+
+// Expects the closing table in `output` to have these totals for you, Ada, Boris and Cleo.
+fn expect_totals(output: Str, totals: [Int]) {
+  rows = output.lines().last_items(6).map(line => line.words().list().join(" "))
+  for at, name in ["You", "Ada", "Boris", "Cleo"] {
+    expect rows.any(row => row.starts_with("{name} {totals[at]} min "))
+  }
+}
+
+test "a good swap saves you time" with scenarios {
   expect_lines(each("swap 91 93\nsit\n", "swap 91 93\n"), [
     `You offer Ada 91 for 93. Ada: "Deal!"`,
     "  You    jump   04 71 75 82 93",
     "5:00  Now serving 93. That's yours!",
     "The shutter comes down on game 1. The rule was:",
     "         total wait  saved by swaps  tickets (minutes)",
+    "  Cleo      295 min          40 min  12 (30) 22 (35) 72 (50) 15 (90) 40 (90)",
     "  You       305 min          30 min  71 (10) 82 (55) 93 (60) 04 (90) 75 (90)",
-    "  Boris     335 min           0 min  81 (15) 72 (50) 41 (90) 53 (90) 68 (90)",
-    "  Cleo      335 min           0 min  12 (30) 22 (35) 15 (90) 40 (90) 57 (90)",
-    "  Ada       365 min         -30 min  61 (5)  17 (90) 55 (90) 91 (90) 97 (90)",
-    "You win!",
+    "  Ada       365 min         -30 min  61 (5)  17 (90) 41 (90) 91 (90) 97 (90)",
+    "  Boris     375 min         -40 min  81 (15) 53 (90) 55 (90) 57 (90) 68 (90)",
+    "Cleo wins.",
   ])
 }
 
+test "the README's swap wins the game" with scenarios {
+  expect_lines("swap 45 87\n", [`You offer Ada 45 for 87. Ada: "Deal!"`, "You win!"], seed: 3)
+}
+
 test "a yes takes a visitor's offer" with scenarios {
-  expect_lines("\n\n\nyes\n", [
-    "Boris offers you 41 for your 82. Yes, no or notes?",
-    "You hand over 82 and take 41.",
+  expect_lines("\n\n\nno\n\nyes\n", [
+    "Boris offers you 93 for your 82. Yes, no or notes?",
+    "You hand over 82 and take 93.",
     "4:55  Now serving 82. Boris goes up to the counter.",
-    "Boris wins.",
+    "  You       340 min          -5 min  71 (10) 93 (60) 04 (90) 75 (90) 91 (90)",
+    "Cleo wins.",
   ])
 }
 
 test "nothing but a yes gives your ticket away" with scenarios {
-  reply = each("no\n", "sit\n", "", "\n", "82 41\n", "yes please\n", "board\nnotes\nhelp\n")
-  expect_lines("\n\n\n{reply}", ["You keep 82.", "4:55  Now serving 82. That's yours!"])
+  reply = each("no\n", "sit\n", "", "\n", "82 93\n", "yes please\n", "board\nnotes\nhelp\n")
+  expect_lines("\n\n\nno\n\n{reply}", ["You keep 82.", "4:55  Now serving 82. That's yours!"])
 }
 
 test "a mistake is explained, and costs no time" with scenarios {
@@ -78,17 +95,17 @@ test "a step that you buy is whispered, and your notes use it" with scenarios {
   expect_lines("buy ada\nnotes\nsit\n", [
     `You pay Ada 5 min. Ada whispers the add: "Add 10."`,
     "Your move: swap YOURS THEIRS, buy NAME, Enter to wait, notes or help.",
-    "60 rules fit your steps and the calls so far.",
+    "21 rules fit your steps and the calls so far.",
     "  add   10",
     "4:05  Now serving 61. Ada goes up to the counter.",
     "Ada offers you 5 min for your step. Yes, no or notes?",
     "You keep your step.",
-    `Ada offers Boris 97 for 68. Boris: "Why so keen? No."`,
-    "  Ada       330 min           0 min          -5 min  61 (5)  93 (60) 17 (90) 55 (90) 97 (90)",
-    "  Boris     335 min           0 min           0 min  81 (15) 72 (50) 41 (90) 53 (90) 68 (90)",
-    "  Cleo      335 min           0 min           0 min  12 (30) 22 (35) 15 (90) 40 (90) 57 (90)",
+    `Ada offers Cleo 97 for 12. Cleo: "No, thank you."`,
+    "  Cleo      295 min          40 min           0 min  12 (30) 22 (35) 72 (50) 15 (90) 40 (90)",
     "  You       340 min           0 min           5 min  71 (10) 82 (55) 04 (90) 75 (90) 91 (90)",
-    "Ada wins.",
+    "  Boris     345 min         -10 min           0 min  81 (15) 93 (60) 55 (90) 57 (90) 68 (90)",
+    "  Ada       360 min         -30 min          -5 min  61 (5)  17 (90) 41 (90) 53 (90) 97 (90)",
+    "Cleo wins.",
   ])
 }
 
@@ -103,9 +120,9 @@ test "each purchase costs more, and a refusal doesn't count as one" with scenari
     `You pay Cleo 15 min. Cleo whispers the skip: "Skip multiples of 7."`,
     "Just 1 rule fits your steps and the calls so far.",
     "         total wait  saved by swaps  paid for steps  tickets (minutes)",
-    "  Cleo      320 min           0 min         -15 min  12 (30) 22 (35) 15 (90) 40 (90) 57 (90)",
-    "  Boris     325 min           0 min         -10 min  81 (15) 72 (50) 41 (90) 53 (90) 68 (90)",
-    "  Ada       330 min           0 min          -5 min  61 (5)  93 (60) 17 (90) 55 (90) 97 (90)",
+    "  Cleo      280 min          40 min         -15 min  12 (30) 22 (35) 72 (50) 15 (90) 40 (90)",
+    "  Boris     335 min         -10 min         -10 min  81 (15) 93 (60) 55 (90) 57 (90) 68 (90)",
+    "  Ada       360 min         -30 min          -5 min  61 (5)  17 (90) 41 (90) 53 (90) 97 (90)",
     "  You       365 min           0 min          30 min  71 (10) 82 (55) 04 (90) 75 (90) 91 (90)",
     "Cleo wins.",
   ])
@@ -113,16 +130,16 @@ test "each purchase costs more, and a refusal doesn't count as one" with scenari
 
 test "you can't buy while an offer waits, or buy what the calls have shown" with scenarios {
   expect_lines("\n\n\nbuy boris\nno\n\nno\nbuy ada\nbuy boris\nsit\n", [
-    "Boris offers you 41 for your 82. Yes, no or notes?",
+    "Boris offers you 55 for your 04. Yes, no or notes?",
     "Please answer the offer first.",
-    "You keep 82.",
+    "You keep 04.",
     "4:20  Now serving 92. Nobody stirs.",
     "You already know Ada's step.",
     `You pay Boris 5 min. Boris whispers the flip: "If it ends in 6, reverse its digits."`,
-    "  Boris     330 min           0 min          -5 min  81 (15) 72 (50) 41 (90) 53 (90) 68 (90)",
-    "  Ada       335 min           0 min           0 min  61 (5)  93 (60) 17 (90) 55 (90) 97 (90)",
-    "  Cleo      335 min           0 min           0 min  12 (30) 22 (35) 15 (90) 40 (90) 57 (90)",
+    "  Cleo      295 min          40 min           0 min  12 (30) 22 (35) 72 (50) 15 (90) 40 (90)",
     "  You       340 min           0 min           5 min  71 (10) 82 (55) 04 (90) 75 (90) 91 (90)",
+    "  Boris     340 min         -10 min          -5 min  81 (15) 93 (60) 55 (90) 57 (90) 68 (90)",
+    "  Ada       365 min         -30 min           0 min  61 (5)  17 (90) 41 (90) 53 (90) 97 (90)",
   ])
 }
 
@@ -132,11 +149,11 @@ test "a yes sells your step, and the buyer trades on it at once" with scenarios 
     "Ada pays you 5 min for the jump.",
     `Ada offers Cleo 97 for 15. Cleo: "No, thank you."`,
     "         total wait  saved by swaps  paid for steps  tickets (minutes)",
+    "  Cleo      295 min          40 min           0 min  12 (30) 22 (35) 72 (50) 15 (90) 40 (90)",
     "  You       335 min           0 min           0 min  71 (10) 82 (55) 04 (90) 75 (90) 91 (90)",
-    "  Ada       335 min           0 min           0 min  61 (5)  93 (60) 17 (90) 55 (90) 97 (90)",
-    "  Boris     335 min           0 min           0 min  81 (15) 72 (50) 41 (90) 53 (90) 68 (90)",
-    "  Cleo      335 min           0 min           0 min  12 (30) 22 (35) 15 (90) 40 (90) 57 (90)",
-    "You, Ada, Boris and Cleo tie for the shortest wait.",
+    "  Ada       335 min           0 min           0 min  61 (5)  93 (60) 17 (90) 53 (90) 97 (90)",
+    "  Boris     375 min         -40 min           0 min  81 (15) 41 (90) 55 (90) 57 (90) 68 (90)",
+    "Cleo wins.",
   ])
 }
 
@@ -149,22 +166,22 @@ test "nothing but a yes sells your step" with scenarios {
 }
 
 test "each visitor who sold to you shops once, in its turn" with scenarios {
-  input = "buy ada\nbuy boris\nbuy cleo\n\nyes\nno\nyes\nsit\n"
+  input = "buy ada\nbuy boris\nbuy cleo\n\nyes\nno\nyes\nboard\nsit\n"
   expect_lines(input, [
     "4:05  Now serving 61. Ada goes up to the counter.",
     "Boris offers you 5 min for your step. Yes, no or notes?",
     "Boris pays you 5 min for the jump.",
-    `Boris offers Ada 41 for 17. Ada: "Deal!"`,
+    `Boris offers Cleo 53 for 12. Cleo: "No, thank you."`,
     "Cleo offers you 5 min for your step. Yes, no or notes?",
     "You keep your step.",
     "Ada offers you 5 min for your step. Yes, no or notes?",
     "Ada pays you 5 min for the jump.",
     "  Boris bought the jump from you for 5 min.",
     "4:10  Now serving 71. That's yours!",
-    "  Cleo      320 min           0 min         -15 min  12 (30) 22 (35) 15 (90) 40 (90) 57 (90)",
-    "  Boris     330 min           0 min          -5 min  81 (15) 72 (50) 17 (90) 53 (90) 68 (90)",
-    "  Ada       335 min           0 min           0 min  61 (5)  93 (60) 41 (90) 55 (90) 97 (90)",
+    "  Cleo      280 min          40 min         -15 min  12 (30) 22 (35) 72 (50) 15 (90) 57 (90)",
+    "  Ada       335 min           0 min           0 min  61 (5)  93 (60) 17 (90) 41 (90) 97 (90)",
     "  You       355 min           0 min          20 min  71 (10) 82 (55) 04 (90) 75 (90) 91 (90)",
+    "  Boris     370 min         -40 min          -5 min  81 (15) 40 (90) 53 (90) 55 (90) 68 (90)",
   ])
 
   with_tool(() => {
@@ -179,10 +196,10 @@ test "a sale between visitors keeps the step from you, and sends nobody shopping
       `You pay Ada 5 min. Ada whispers the flip: "If it ends in 6, reverse its digits."`,
       "4:05  Now serving 51. That's yours!",
       "Ada pays Boris 5 min for the jump.",
-      "  Cleo      260 min          75 min           0 min  75 (15) 87 (20) 70 (45) 03 (90) 37 (90)",
-      "  Boris     330 min           0 min          -5 min  11 (30) 46 (35) 02 (90) 53 (90) 74 (90)",
+      "  Ada       295 min          40 min           0 min  87 (20) 70 (45) 82 (50) 21 (90) 81 (90)",
+      "  Boris     330 min           0 min          -5 min  11 (30) 46 (35) 03 (90) 53 (90) 57 (90)",
       "  You       340 min           0 min           5 min  51 (5)  61 (60) 20 (90) 36 (90) 45 (90)",
-      "  Ada       410 min         -75 min           0 min  82 (50) 21 (90) 57 (90) 81 (90) 85 (90)",
+      "  Cleo      375 min         -40 min           0 min  75 (15) 02 (90) 37 (90) 74 (90) 85 (90)",
     ],
     seed: 3,
   )
@@ -218,12 +235,12 @@ const your_move = "Your move: swap YOURS THEIRS, buy NAME, Enter to wait, notes 
 
 test "an offer that's waiting isn't in the ledger, and is asked again" with scenarios {
   expected = """
-    Ada offers you 80 for your 34. Yes, no or notes?
+    Ada offers you 17 for your 88. Yes, no or notes?
     No deals yet.
-    Ada offers you 80 for your 34. Yes, no or notes?
-    You keep 34.
+    Ada offers you 17 for your 88. Yes, no or notes?
+    You keep 88.
     """
-  expect_block("ledger\nsit\n", expected, seed: 20)
+  expect_block("ledger\nsit\n", expected, seed: 6)
 }
 
 test "it's still your move after the ledger" with scenarios {
@@ -238,18 +255,19 @@ test "it's still your move after the ledger" with scenarios {
 }
 
 test "the ledger says who saved, once both tickets have been called" with scenarios {
-  input = "no\n\nno\n{"\n".repeat(7)}ledger\nsit\n"
-  deals = "Deals:\n  4:05  Ada gave Cleo 14 for 01. Cleo saved 25 min."
-  expect_block(input, "{your_move}\n{deals}\n{your_move}", seed: 44)
+  input = "{refusing_for(8)}ledger\nsit\n"
+  deals = "Deals:\n  4:20  Boris gave Ada 27 for 29. Ada saved 10 min."
+  expect_block(input, "{your_move}\n{deals}\n{your_move}", seed: 58)
 }
 
-// Otherwise you'd learn at 4:00 that 93 is the last call, and that 55, 68 and 91 are hopeless.
+// Otherwise you'd learn at 4:00 that 93 is the last call, and that 41, 68 and 91 are hopeless.
 test "the ledger keeps back a saving that your notes don't settle" with scenarios {
   expect_block(
     "swap 91 93\nledger\nquit\n",
     """
       Deals:
-        4:00  Boris gave Ada 55 for 68. The saving isn't known yet.
+        4:00  Boris gave Ada 41 for 68. The saving isn't known yet.
+        4:00  Cleo gave Boris 40 for 72. The saving isn't known yet.
         4:00  You gave Ada 91 for 93. The saving isn't known yet.
       {your_move}
       """,
@@ -261,7 +279,8 @@ test "the ledger gives a saving that your notes settle before any call" with sce
     "swap 91 93\nbuy ada\nbuy boris\nbuy cleo\nledger\nquit\n",
     """
       Deals:
-        4:00  Boris gave Ada 55 for 68. Neither saved any time.
+        4:00  Boris gave Ada 41 for 68. Neither saved any time.
+        4:00  Cleo gave Boris 40 for 72. Cleo saved 40 min.
         4:00  You gave Ada 91 for 93. You saved 30 min.
         4:00  You bought the add from Ada for 5 min.
         4:00  You bought the flip from Boris for 10 min.
@@ -280,64 +299,65 @@ fn expect_closing(input: Str, between: Str, totals: [Int], seed: Int = 1) {
     last_working = closing.cut_text("\n  5:00  ").1 else panic("the workings end at five")
     rest = last_working.cut('\n').1 else panic("more follows them")
     expect rest.starts_with("{between}\n         total wait")
-
-    for at, name in ["You", "Ada", "Boris", "Cleo"] {
-      expect rest.contains("\n  {name.pad_end(10)}{totals[at]} min")
-    }
+    expect_totals(output, totals)
   })
 }
 
 test "a day with no deals has no ledger at closing time" with scenarios {
-  expect_closing("ledger\nsit\n", "", [335, 335, 335, 335], seed: 20)
+  expect_closing("ledger\nsit\n", "", [335, 335, 335, 335], seed: 6)
+}
+
+test "all four can share the win" with scenarios {
+  expect_lines("sit\n", ["You, Ada, Boris and Cleo tie for the shortest wait."], seed: 6)
 }
 
 test "the ledger is printed at closing time, though you've already seen it" with scenarios {
-  input = "no\n\nno\n{"\n".repeat(7)}ledger\nsit\n"
-  deals = "\nDeals:\n  4:05  Ada gave Cleo 14 for 01. Cleo saved 25 min.\n"
-  expect_closing(input, deals, [335, 360, 335, 310], seed: 44)
+  input = "{refusing_for(8)}ledger\nsit\n"
+  deals = "\nDeals:\n  4:20  Boris gave Ada 27 for 29. Ada saved 10 min.\n"
+  expect_closing(input, deals, [335, 325, 345, 335], seed: 58)
 }
 
 test "the closing ledger has every saving, even after your input ends" with scenarios {
   deals = """
     Deals:
-      4:00  Boris gave Ada 55 for 68. Neither saved any time.
+      4:00  Boris gave Ada 41 for 68. Neither saved any time.
+      4:00  Cleo gave Boris 40 for 72. Cleo saved 40 min.
       4:00  You gave Ada 91 for 93. You saved 30 min.
+      4:10  Cleo gave Boris 57 for 40. Neither saved any time.
     """
-  expect_closing("swap 91 93\n", "\n{deals}\n", [305, 365, 335, 335])
+  expect_closing("swap 91 93\n", "\n{deals}\n", [305, 365, 375, 295])
 }
 
 test "the closing ledger has the deals between visitors" with scenarios {
   deals = """
     Deals:
-      4:00  Cleo gave Ada 57 for 87. Cleo saved 70 min.
+      4:00  Boris gave Cleo 74 for 03. Neither saved any time.
+      4:00  Cleo gave Boris 57 for 02. Neither saved any time.
       4:00  You bought the flip from Ada for 5 min.
-      4:05  Cleo gave Ada 82 for 70. Cleo saved 5 min.
       4:05  Ada bought the jump from Boris for 5 min.
+      4:20  Ada gave Cleo 85 for 82. Ada saved 40 min.
     """
-  expect_closing("buy ada\nsit\n", "\n{deals}\n", [340, 410, 330, 260], seed: 3)
+  expect_closing("buy ada\nsit\n", "\n{deals}\n", [340, 295, 330, 375], seed: 3)
 }
 
 test "the closing ledger leaves out a bid that you refused" with scenarios {
   input = "buy ada\nbuy boris\nbuy cleo\n\nyes\nno\nyes\nsit\n"
   deals = """
     Deals:
-      4:00  Boris gave Ada 55 for 68. Neither saved any time.
+      4:00  Boris gave Ada 41 for 68. Neither saved any time.
+      4:00  Cleo gave Boris 40 for 72. Cleo saved 40 min.
       4:00  You bought the add from Ada for 5 min.
       4:00  You bought the flip from Boris for 10 min.
       4:00  You bought the skip from Cleo for 15 min.
       4:05  Boris bought the jump from you for 5 min.
-      4:05  Boris gave Ada 41 for 17. Neither saved any time.
       4:05  Ada bought the jump from you for 5 min.
     """
-  expect_closing(input, "\n{deals}\n", [355, 335, 330, 320])
+  expect_closing(input, "\n{deals}\n", [355, 335, 370, 280])
 }
 
 test "the help lists the ledger" with scenarios {
   expect_lines("help\nquit\n", ["  ledger      list the swaps and sales so far"])
 }
-
-// Refuses every offer until it's your move after this many calls. A spare "no" does nothing.
-fn refusing_for(calls: Size) -> Text { "{"no\nno\nno\nwait\n".repeat(calls)}no\nno\nno\n" }
 
 // In game 59 the jump and the skip have changed no call by 4:55, so both have to change the last.
 test "the notes leave out a last call that would leave a step idle all day" with scenarios {
@@ -355,7 +375,30 @@ test "the notes leave out a last call that would leave a step idle all day" with
   )
 
   with_tool(() => {
-    expect run_command("--seed 59", input: input).stdout.contains(" 41 (60/60)")
+    output = run_command("--seed 59", input: input).stdout
+    expect output.contains(" 41 (60/60)")
+    expect_totals(output, [335, 305, 335, 365])
+  })
+}
+
+test "everyone goes by every step mattering, from the start of play" with scenarios {
+  expect_lines("notes\nsit\n", [
+    "  4. skip  Skip multiples of ? (4 to 9).",
+    "Every step changes at least one of the day's calls.",
+    `Ada offers Boris 97 for 53. Boris: "No, thank you."`,
+    `Boris offers Ada 41 for 68. Ada: "Deal!"`,
+    `Cleo offers Boris 40 for 72. Boris: "Deal!"`,
+    your_move,
+    "181 rules fit your step and the calls so far.",
+    "The next call: 64 (15%), 62 (13%), 61 (11%), 65 (9%), or another",
+    "  You    04 (82/85)  71 (80/80)  75 (82/82)  82 (85/84)  91 (76/82)",
+  ])
+
+  with_tool(() => {
+    output = run_command("--seed 1", input: "notes\nsit\n").stdout
+    calls = output.lines().filter_map(line => line.cut_text("Now serving ").1?.first_bytes(2))
+    expect calls.join(" ") == "61 71 81 92 02 12 22 16 62 72 82 93"
+    expect_totals(output, [335, 365, 345, 295])
   })
 }
 

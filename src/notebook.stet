@@ -1,5 +1,6 @@
-// The rules that someone still thinks possible. Only facts cross a rule out: the steps that they
-// were told or bought, and the clerk's calls. Offers never do, since an offer can be a bluff.
+// The rules that someone still thinks possible. Only facts cross a rule out: that every step
+// changes a call, the steps that they were told or bought, and the clerk's calls. Offers never do,
+// since an offer can be a bluff.
 import ./rule { History, Number, Rule, Slot, Step, all_rules, calls_per_day }
 
 pub type Notebook { pub readonly candidates: List<Rule> }
@@ -8,6 +9,18 @@ pub fn Notebook.new() -> Notebook {
   claim every rule: Rule { result.candidates.has(rule) }
 
   Notebook { candidates: all_rules() }
+}
+
+// Returns what's left of this notebook once it's known that, in the day that follows yesterday's
+// number, every step changes a call.
+pub fn Notebook.starting_from(self, yesterday: Number) -> Notebook {
+  claim every rule: Rule {
+    result.candidates.has(rule) == (@candidates.has(rule) and rule.needs_every_step(yesterday))
+  }
+
+  claim result.candidates == needing_every_step(@candidates, yesterday)
+
+  Notebook { candidates: @candidates.filter(rule => rule.needs_every_step(yesterday)) }
 }
 
 // Returns what's left of this notebook once it's known what the slot holds.
@@ -60,6 +73,11 @@ pub fn Notebook.settled_step(self, slot: Slot) -> Step? {
 
 pub spec fn explains(rule: Rule, shown: History) -> Bool {
   every call in 1..shown.size { rule.next(shown[..call]) == shown[call] }
+}
+
+// The rules in which every step changes one of the day's calls.
+pub spec fn needing_every_step(rules: [Rule], yesterday: Number) -> [Rule] {
+  rules.filter(rule => rule.needs_every_step(yesterday))
 }
 
 // The rules that would have made all of these calls.

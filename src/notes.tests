@@ -1,3 +1,4 @@
+import ./by_hand
 import ./deal { Deal }
 import ./rule { History, all_rules }
 
@@ -10,24 +11,24 @@ fn page_after(calls: Int) -> Text {
 
 test "at first the notes know just your step" {
   expect page_after(0).starts_with("""
-    540 rules fit your step and the calls so far.
+    181 rules fit your step and the calls so far.
       add   6, 7, 8, 9, 10, 11, 12, 13 or 14
       flip  if it ends in 0, 1, 2, 3, 4, 5, 6, 7, 8 or 9
       jump  halve if it starts with 3
       skip  multiples of 4, 5, 6, 7, 8 or 9
-    The next call: 61 (15%), 65 (11%), 57 (10%), 58 (10%), or another
+    The next call: 64 (15%), 62 (13%), 61 (11%), 65 (9%), or another
     """)
 }
 
 test "four calls leave only the flip open" {
-  // 92 and 10 make 02, which one of the nine flips would reverse.
+  // 92 and 10 make 02, which one of the four flips would reverse.
   expect page_after(4).starts_with("""
-    9 rules fit your step and the calls so far.
+    4 rules fit your step and the calls so far.
       add   10
-      flip  if it ends in 0, 2, 3, 4, 5, 6, 7, 8 or 9
+      flip  if it ends in 2, 6, 8 or 9
       jump  halve if it starts with 3
       skip  multiples of 7
-    The next call: 02 (88%), 20 (11%)
+    The next call: 02 (75%), 20 (25%)
     """)
 }
 
@@ -59,7 +60,7 @@ test "the figures agree with a count of the rules" (seed: Int, calls: CallsMade)
   var yours = List<History>(), common = List<History>()
   for rule in all_rules() {
     day = rule.finish_day([deal.yesterday])
-    if day[..=calls] != game.clerk.shown { continue }
+    if day[..=calls] != game.clerk.shown or not by_hand.needs_every_step(rule, day) { continue }
     common.push(day)
     if rule.step(deal.slots[0]) == game.your_step { yours.push(day) }
   }

@@ -34,12 +34,13 @@ type Referee {
 
 pub fn check_game(seed: Int, input: Str, output: Str) {
   deal = Deal(seed)
+  bystander = Notebook().starting_from(deal.yesterday)
   var referee = Referee {
     deal,
     unread: stack(output),
     untyped: stack(input),
     holders: deal.holders,
-    notebooks: deal.slots.map(slot => Notebook().knowing(slot, deal.rule.step(slot))),
+    notebooks: deal.slots.map(slot => bystander.knowing(slot, deal.rule.step(slot))),
   }
 
   referee.expect_text(screen.welcome(referee.stand_in()))

@@ -103,7 +103,7 @@ fn Rule.needs(self, slot: Slot, shown: [Number]) -> Bool {
     :add => true
     :flip => first_callable(@jump(added), @divisor, shown) != called
     :jump => first_callable(flipped, @divisor, shown) != called
-    :skip => first_unshown(jumped, shown) != called
+    :skip => first_callable(jumped, none, shown) != called
   }
 }
 
@@ -118,17 +118,17 @@ fn Scale.apply(self, number: Number) -> Number {
   }
 }
 
-// Counts up from `from`, past any multiples of the divisor and any numbers that were shown.
-fn first_callable(from: Number, divisor: Divisor, shown: [Number]) -> Number {
+// Counts up from `from`, past any numbers that were shown, and any multiples of a divisor.
+fn first_callable(from: Number, divisor: Divisor?, shown: [Number]) -> Number {
   require shown.size <= calls_per_day
 
   for offset in 0..100 {
     invariant every passed in 0..100 {
-      if (passed + 100 - from) % 100 < offset { passed % divisor == 0 or shown.has(passed) }
+      if (passed + 100 - from) % 100 < offset { is_skipped(passed, divisor) or shown.has(passed) }
     }
 
     number = (from + offset) % 100
-    if number % divisor != 0 and not shown.has(number) { return number }
+    if not is_skipped(number, divisor) and not shown.has(number) { return number }
   }
 
   // These 13 numbers are 1 or primes over 9, so none is a multiple, and 12 calls can't use them up.
@@ -137,11 +137,7 @@ fn first_callable(from: Number, divisor: Divisor, shown: [Number]) -> Number {
   panic("there's always a number left to call")
 }
 
-fn first_unshown(from: Number, shown: [Number]) -> Number {
-  var number: Number = from
-  while shown.has(number) { number = (number + 1) % 100 }
-  number
-}
+fn is_skipped(number: Int, divisor: Divisor?) -> Bool { divisor is some(by) and number % by == 0 }
 
 const rule_count = 9 * 10 * 10 * 2 * 6
 

@@ -45,6 +45,8 @@ pub fn welcome(game: Game) -> Text {
 
     {steps(slot => copy outline(slot))}
 
+    Every step changes at least one of the day's calls.
+
     Numbers have two digits: 104 becomes 04, and halves round down. To skip, the
     clerk counts up by ones, and also passes any number that has been on the board.
 

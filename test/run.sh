@@ -38,8 +38,8 @@ check_game
 [ "$(grep -c 'You gave Ada 91 for 93. You saved 30 min.' out)" -eq 1 ]
 
 # The same seed and the same lines give the same game.
-echo '91 93' | "$PROGRAM" --seed 1 > out
-echo '91 93' | "$PROGRAM" --seed 1 | cmp - out
+echo '45 87' | "$PROGRAM" --seed 3 > out
+echo '45 87' | "$PROGRAM" --seed 3 | cmp - out
 grep -q 'You win!' out
 
 # Every possible offer is made before each call.
