@@ -402,6 +402,17 @@ test "everyone goes by every step mattering, from the start of play" with scenar
   })
 }
 
+// Once 74 is called in game 90, the three rules left in Ada's notebook have the same calls to come.
+test "a visitor who knows all the remaining calls asks for no step" with scenarios {
+  with_tool(() => {
+    input = "\nno\n\n\nno\n\nno\nbuy ada\n\nsit\n"
+    output = run_command("--seed 90", input: input).stdout
+    expect output.contains("\n  4:20  You bought the jump from Ada for 5 min.\n")
+    expect not output.contains("for your step") and not output.contains(" pays ")
+    expect_totals(output, [340, 370, 295, 335])
+  })
+}
+
 // Types ahead, so that any kind of line may meet either prompt. Half are swaps of dealt tickets.
 fn random_input(deal: Deal, seed: Int) -> Text {
   var rng = random.new(seed), input = ""
