@@ -5,7 +5,7 @@ import ./forecast { Forecast }
 import ./ledger { Entry, Trade, leads_to, sales_in }
 import ./notebook {
   Notebook, agree, calling, either_order, explaining, explaining_one_more, explains, having,
-  having_one_more, needing_every_step,
+  having_one_more, leaves_calls_open, needing_every_step,
 }
 import ./rule { Number, Rule, Slot, Step, all_rules }
 import ./sales { Sale, purchases, visitors_price, your_prices }
@@ -98,6 +98,9 @@ pub unique type Game {
 
   // So you can't run out of prices.
   claim known_slots(:you, @slots, @sales).all_distinct(slot => slot)
+
+  // No visitor asks for your step once its notebook fixes all the remaining calls.
+  claim if @bid is some(sale) { leaves_calls_open(@notebooks[Int(sale.buyer)], @clerk.shown) }
 
   // No deal is struck from the ledger or changed, and its sales are just those that were made.
   claim every method { (old @ledger).is_prefix_of(@ledger) }
@@ -391,6 +394,9 @@ pub fn Game.answer_bid(edit self, accepts: Bool) {
 // Makes an agreed sale. The seller reads the step from their own notebook, and the buyer notes it.
 fn Game.sell(edit self, sale: Sale) -> Step {
   proved require is_fair(sale, @slots, @sales) and @bid is none
+
+  // No visitor pays for a step once its notebook fixes all the remaining calls.
+  proved require sale.buyer == :you or leaves_calls_open(@notebooks[Int(sale.buyer)], @clerk.shown)
   claim result == @clerk.secret().step(sale.slot)
   claim @sales == old @sales + [sale]
 

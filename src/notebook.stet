@@ -75,6 +75,12 @@ pub spec fn explains(rule: Rule, shown: History) -> Bool {
   every call in 1..shown.size { rule.next(shown[..call]) == shown[call] }
 }
 
+// Says that the notebook's rules don't all make the same calls from here to closing time.
+pub spec fn leaves_calls_open(notebook: Notebook, shown: History) -> Bool {
+  rules = notebook.candidates
+  any rule in rules { rule.finish_day(shown) != rules[0].finish_day(shown) }
+}
+
 // The rules in which every step changes one of the day's calls.
 pub spec fn needing_every_step(rules: [Rule], yesterday: Number) -> [Rule] {
   rules.filter(rule => rule.needs_every_step(yesterday))
