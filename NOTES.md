@@ -23,6 +23,7 @@
 12. At closing time, what a player saved in the ledger's swaps, less what others saved in swaps with
     them, is their "saved by swaps".
 13. Looking at the ledger changes nothing in the game.
+14. No visitor asks or pays for a step once its notebook fixes all the remaining calls.
 
 ## Other rules that a player would notice
 - A rule always has the same four kinds of step, in the same order. Everyone knows who was told which.
@@ -40,8 +41,10 @@
   possibility, or while an offer is waiting for your answer.
 - A visitor who has sold to you tries once to buy a step, at its next turn, before it chooses its
   ticket offer. It has no turn after the last call. Selling to a visitor sends nobody shopping.
-- It wants the step with the most possibilities in its own notebook, or the earlier step on a tie, and
-  nothing if all are settled. Each digit with "halve" or "double" is one possibility for the jump.
+- It wants the step with the most possibilities in its own notebook, or the earlier step on a tie. Each
+  digit with "halve" or "double" is one possibility for the jump.
+- If every rule in its notebook makes the same remaining calls, it asks for nothing and nothing is
+  printed, but that was its try. Your own purchases get no such check.
 - It pays 5 minutes to the player who was told that step, so nothing is resold. Another visitor always
   sells, and you sell only by saying yes.
 - Sales are public, apart from the step itself. The board lists them, below the steps that you know.

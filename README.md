@@ -92,7 +92,9 @@ The *bystander* is an imaginary onlooker who was told no step.
   On your move a visitor always sells, unless your notes already show its step, and then nothing changes.
 - A visitor shops only after selling to you, gets one try just before it chooses a ticket offer, and
   pays 5 minutes. It asks for the step with the most possibilities in its own notebook, the earlier on
-  a tie, and for nothing if it knows them all. That every visitor gets its turn is only tested.
+  a tie. That every visitor gets its turn is only tested.
+- No visitor asks or pays for a step once every rule in its notebook makes the same remaining calls.
+  Its try is used up all the same.
 - Your step is sold only if you say yes to the question about that very offer.
 - Each sale is recorded once and never undone, and nothing else is recorded as one. A sale moves no
   ticket, and doesn't count as an eager offer.

@@ -24,6 +24,9 @@ pub fn Forecast.wait_seconds(self, ticket: Number) -> Wait {
   @days.sum(day => waiting.minutes(ticket, day)) * 60 / @days.size
 }
 
+// Says whether every rule makes the same remaining calls.
+pub fn Forecast.is_settled(self) -> Bool { @days.all(day => day == @days[0]) }
+
 // The seconds that someone can expect to save by a swap, which are negative if it's a bad one.
 pub fn Forecast.saving(self, gives: Number, gets: Number) -> Saving {
   @wait_seconds(gives) - @wait_seconds(gets)

@@ -487,11 +487,17 @@ fn Game.wish_of(self, seat: Seat) -> Offer? {
 fn Game.step_wish_of(self, buyer: Seat) -> Sale? {
   claim if result is some(sale) { is_fair(sale, @slots, @sales) }
   claim if @will_shop[Int(buyer)] {
-    result?.seller == visitor.choose_seller(@notebooks[Int(buyer)], @slots)
+    result?.seller == visitor.choose_seller(@notebooks[Int(buyer)], @slots, @clerk.shown)
   }
 
   if not @will_shop[Int(buyer)] { return none }
-  seller = try visitor.choose_seller(@notebooks[Int(buyer)], @slots)
+
+  // A step that it already knows is settled in its notebook, so it won't choose that one.
+  prove every slot in known_slots(buyer, @slots, @sales) {
+    @notebooks[Int(buyer)].settled_step(slot) is not none
+  }
+
+  seller = try visitor.choose_seller(@notebooks[Int(buyer)], @slots, @clerk.shown)
   Sale { buyer, seller, slot: @slots[Int(seller)], price: visitors_price }
 }
 

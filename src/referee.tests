@@ -265,12 +265,14 @@ fn Referee.possibilities(self, seat: Seat, slot: Slot) -> Int {
 // Works out what each visitor who has just sold to you should ask for.
 fn Referee.plan_shopping(edit self) {
   for buyer in @sellers.sorted_by(seat => @place_in_turn(seat)) {
+    days = @notebooks[Int(buyer)].candidates.map(rule => rule.finish_day([@deal.yesterday]))
+    if Set.of(days).size == 1 { continue }
+
     var slot = Slot.add
     for later in [Slot.flip, :jump, :skip] {
       if @possibilities(buyer, later) > @possibilities(buyer, slot) { slot = later }
     }
 
-    if @possibilities(buyer, slot) == 1 { continue }
     seller = Seat.all[@deal.slots.find(slot) else panic("each step is told to someone")]
     @due.push(Sale { buyer, seller, slot, price: 5 })
   }

@@ -1,7 +1,7 @@
 // How a computer visitor makes and answers offers, and shops for a step. Nothing here can reach the
 // clerk, or anyone else's notebook.
 import ./forecast { Forecast, Saving, Wait }
-import ./notebook { Notebook }
+import ./notebook { Notebook, leaves_calls_open }
 import ./rule { History, Number, Slot }
 import ./tickets { Holders, Offer, Seat, is_about, is_between_owners }
 
@@ -115,10 +115,12 @@ fn was_tried(offer: Offer, heard: [Heard]) -> Bool {
 }
 
 // Picks whoever was told the step with the most possibilities left, or the earlier step on a tie.
-// Returns none if every step is settled.
-pub fn choose_seller(notebook: Notebook, slots: [Slot; 4]) -> Seat? {
+// Returns none if the remaining calls are settled, since no step could help then.
+pub fn choose_seller(notebook: Notebook, slots: [Slot; 4], shown: History) -> Seat? {
   require notebook.candidates.size > 0
-  claim (result is none) == every seat: Seat { openness(notebook, slots[Int(seat)]) == 1 }
+  claim (result is none)
+    == (not leaves_calls_open(notebook, shown)
+      or every seat: Seat { openness(notebook, slots[Int(seat)]) == 1 })
   claim if result is some(seller) {
     wanted = slots[Int(seller)]
     openness(notebook, wanted) > 1 and every slot in slots {
@@ -126,6 +128,8 @@ pub fn choose_seller(notebook: Notebook, slots: [Slot; 4]) -> Seat? {
         or (openness(notebook, slot) == openness(notebook, wanted) and Int(wanted) <= Int(slot))
     }
   }
+
+  if Forecast(notebook, shown).is_settled() { return none }
 
   Seat.all
     .filter(seat => notebook.settled_step(slots[Int(seat)]) is none)

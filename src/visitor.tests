@@ -93,10 +93,21 @@ test "a visitor leaves called tickets out of its offers" {
 
 test "a visitor shops for its most open step, and for nothing once all are settled" {
   slots: [Slot; 4] = [:skip, :jump, :add, :flip]
-  expect choose_seller(Notebook(), slots) == :ada
-  expect choose_seller(Notebook().knowing(:jump, sample.step(:jump)), slots) == :cleo
-  expect choose_seller(unsure(), slots) == :you
-  expect choose_seller(sure(), slots) is none
+  expect choose_seller(Notebook(), slots, shown) == :ada
+  expect choose_seller(Notebook().knowing(:jump, sample.step(:jump)), slots, shown) == :cleo
+  expect choose_seller(unsure(), slots, shown) == :you
+  expect choose_seller(sure(), slots, shown) is none
+}
+
+test "a visitor shops for nothing if its open steps can't change a remaining call" {
+  // The flip is open. But whatever it is, 7 and 15 make 22, which is its own reverse.
+  notebook =
+    Notebook().knowing(:add, :add(7)).knowing(:jump, :jump(6, :halve)).knowing(:skip, :skip(5))
+  slots: [Slot; 4] = [:skip, :jump, :add, :flip]
+  expect choose_seller(notebook, slots, shown[..11] + [15]) is none
+
+  // With two calls left, the second is 29 or 92.
+  expect choose_seller(notebook, slots, shown[..10] + [15]) == :cleo
 }
 
 test "of two steps that are equally open, a visitor wants the earlier, whoever was told it" {
@@ -105,6 +116,6 @@ test "of two steps that are equally open, a visitor wants the earlier, whoever w
   for called in [17, 23, 29, 41] { notebook.hear([called - 6], called) }
 
   expect Slot.all.map(slot => notebook.possible_steps(slot).size) == [1, 6, 1, 6]
-  expect choose_seller(notebook, [:skip, :jump, :add, :flip]) == :cleo
-  expect choose_seller(notebook, [:flip, :jump, :add, :skip]) == :you
+  expect choose_seller(notebook, [:skip, :jump, :add, :flip], [41]) == :cleo
+  expect choose_seller(notebook, [:flip, :jump, :add, :skip], [41]) == :you
 }
