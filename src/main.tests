@@ -413,6 +413,46 @@ test "a visitor who knows all the remaining calls asks for no step" with scenari
   })
 }
 
+test "after a sale, the closing table fits in 80 columns" with scenarios {
+  with_tool(() => {
+    lines = run_command("--seed 1", input: "buy ada\nsit\n").stdout.lines().map(line => "{line}")
+    expect lines.filter(line => line.size > 80) == []
+    expect lines.last_items(8).join("\n") == """
+                 total  saved by  paid for
+                  wait     swaps     steps  tickets (minutes)
+        Cleo   295 min    40 min     0 min  12 (30) 22 (35) 72 (50) 15 (90) 40 (90)
+        You    340 min     0 min     5 min  71 (10) 82 (55) 04 (90) 75 (90) 91 (90)
+        Boris  345 min   -10 min     0 min  81 (15) 93 (60) 55 (90) 57 (90) 68 (90)
+        Ada    360 min   -30 min    -5 min  61 (5)  17 (90) 41 (90) 53 (90) 97 (90)
+
+      Cleo wins.
+      """
+  })
+}
+
+test "the last board fits in 80 columns" with scenarios {
+  expect_lines(
+    refusing_for(11),
+    expected: [
+      "  Board: 32 > 39 > 46 > 53 > 60 > 67 > 47 > 45 > 52 > 59 > 66  (2 calls left)",
+      "  Board: 32 > 39 > 46 > 53 > 60 > 67 > 47 > 45 > 52 > 59 > 66 > 73  (1 left)",
+    ],
+    seed: 59,
+  )
+}
+
+test "each step that you buy has its own line, however short" with scenarios {
+  expected = """
+    You pay Ada 5 min. Ada whispers the add:
+      "Add 10."
+    {your_move}
+    You pay Boris 10 min. Boris whispers the flip:
+      "If it ends in 6, reverse its digits."
+    {your_move}
+    """
+  expect_block("buy ada\nbuy boris\nquit\n", expected)
+}
+
 // Types ahead, so that any kind of line may meet either prompt. Half are swaps of dealt tickets.
 fn random_input(deal: Deal, seed: Int) -> Text {
   var rng = random.new(seed), input = ""
