@@ -33,6 +33,8 @@ type Referee {
 }
 
 pub fn check_game(seed: Int, input: Str, output: Str) {
+  expect output.lines().filter(line => line.char_count() > 80) == []
+
   deal = Deal(seed)
   bystander = Notebook().starting_from(deal.yesterday)
   var referee = Referee {

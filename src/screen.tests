@@ -1,3 +1,4 @@
+import random
 import ./deal { Deal }
 
 // In game 1 the calls are 61 71 81 92 02 12 22 16 62 72 82 93.
@@ -101,6 +102,30 @@ test "the closing shows the rule, its workings and the totals" {
   ] {
     expect lines.has(line)
   }
+}
+
+// Play seldom reaches the longest figures, which need a hand that's all hopeless or all called.
+test "the closing fits in 80 columns, whoever ends up with which tickets" (seed: Int) {
+  deal = Deal(seed)
+  day = deal.rule.finish_day([deal.yesterday])
+  var tickets = List.filled_by(100, at => at).filter(ticket => deal.holders[ticket] is not none)
+  var rng = random.new(seed), holders = copy deal.holders
+  rng.shuffle(edit tickets)
+  if each(false, true) {
+    tickets.sort_by(ticket => day.find(Number(ticket)) else day.size)
+  }
+
+  for at, ticket in tickets { holders[ticket] = Seat.all[at / 5] }
+
+  var game = Game(Deal { ..deal, holders })
+  for seller in Seat.all[1..=each(0, 3)] {
+    _ = game.buy(seller) catch _ { continue }
+  }
+
+  while not game.clerk.is_closed() { _ = game.call() }
+
+  text = closing(game, deal.rule, deal.holders, Int.min_value())
+  expect text.lines().filter(line => line.char_count() > 80) == []
 }
 
 test outcome {
