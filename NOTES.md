@@ -24,6 +24,7 @@
     them, is their "saved by swaps".
 13. Looking at the ledger changes nothing in the game.
 14. No visitor asks or pays for a step once its notebook fixes all the remaining calls.
+15. No line that a game prints is wider than 80 columns.
 
 ## Other rules that a player would notice
 - A rule always has the same four kinds of step, in the same order. Everyone knows who was told which.
@@ -50,7 +51,7 @@
 - Sales are public, apart from the step itself. The board lists them, below the steps that you know.
   The bystander's figures ignore them.
 - Once there has been a sale, the closing table has "paid for steps", which is negative for a net
-  seller. "Total wait" includes it, and "saved by swaps" counts tickets alone.
+  seller. "Total wait" includes it, and "saved by swaps" counts tickets alone. The headings then take two lines.
 - A visitor makes and judges ticket offers by all the steps that it knows.
 - A visitor offers only a swap that's good by its own notebook and doesn't look bad to a bystander,
   and never for a pair of tickets that has come up before.

@@ -129,6 +129,7 @@ The *bystander* is an imaginary onlooker who was told no step.
 - The deal gives everyone the same total and a different step, and two of the steps change no call in
   the day's first half.
 - Visitors choose sensible offers, and grow suspicious of eager ones.
+- No line is wider than 80 columns.
 - What's printed. A referee (src/referee.tests) follows whole games with random deals and input, and
   keeps its own count of who holds, knows and has paid what, of the deals, and of who should shop for
   which step. It accounts for every line up to the last call, and then checks the game's number, the

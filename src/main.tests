@@ -93,7 +93,8 @@ test "pestering spoils a swap that would have been taken" with scenarios {
 
 test "a step that you buy is whispered, and your notes use it" with scenarios {
   expect_lines("buy ada\nnotes\nsit\n", [
-    `You pay Ada 5 min. Ada whispers the add: "Add 10."`,
+    "You pay Ada 5 min. Ada whispers the add:",
+    `  "Add 10."`,
     "Your move: swap YOURS THEIRS, buy NAME, Enter to wait, notes or help.",
     "21 rules fit your steps and the calls so far.",
     "  add   10",
@@ -101,29 +102,33 @@ test "a step that you buy is whispered, and your notes use it" with scenarios {
     "Ada offers you 5 min for your step. Yes, no or notes?",
     "You keep your step.",
     `Ada offers Cleo 97 for 12. Cleo: "No, thank you."`,
-    "  Cleo      295 min          40 min           0 min  12 (30) 22 (35) 72 (50) 15 (90) 40 (90)",
-    "  You       340 min           0 min           5 min  71 (10) 82 (55) 04 (90) 75 (90) 91 (90)",
-    "  Boris     345 min         -10 min           0 min  81 (15) 93 (60) 55 (90) 57 (90) 68 (90)",
-    "  Ada       360 min         -30 min          -5 min  61 (5)  17 (90) 41 (90) 53 (90) 97 (90)",
+    "  Cleo   295 min    40 min     0 min  12 (30) 22 (35) 72 (50) 15 (90) 40 (90)",
+    "  You    340 min     0 min     5 min  71 (10) 82 (55) 04 (90) 75 (90) 91 (90)",
+    "  Boris  345 min   -10 min     0 min  81 (15) 93 (60) 55 (90) 57 (90) 68 (90)",
+    "  Ada    360 min   -30 min    -5 min  61 (5)  17 (90) 41 (90) 53 (90) 97 (90)",
     "Cleo wins.",
   ])
 }
 
 test "each purchase costs more, and a refusal doesn't count as one" with scenarios {
   expect_lines("buy ada\nbuy ada\nbuy dave\nbuy you\nbuy\nBUY Boris\nbuy cleo\nnotes\nsit\n", [
-    `You pay Ada 5 min. Ada whispers the add: "Add 10."`,
+    "You pay Ada 5 min. Ada whispers the add:",
+    `  "Add 10."`,
     "You already know Ada's step.",
     "Buy from Ada, Boris or Cleo.",
     "Buy from Ada, Boris or Cleo.",
     "Buy from Ada, Boris or Cleo.",
-    `You pay Boris 10 min. Boris whispers the flip: "If it ends in 6, reverse its digits."`,
-    `You pay Cleo 15 min. Cleo whispers the skip: "Skip multiples of 7."`,
+    "You pay Boris 10 min. Boris whispers the flip:",
+    `  "If it ends in 6, reverse its digits."`,
+    "You pay Cleo 15 min. Cleo whispers the skip:",
+    `  "Skip multiples of 7."`,
     "Just 1 rule fits your steps and the calls so far.",
-    "         total wait  saved by swaps  paid for steps  tickets (minutes)",
-    "  Cleo      280 min          40 min         -15 min  12 (30) 22 (35) 72 (50) 15 (90) 40 (90)",
-    "  Boris     335 min         -10 min         -10 min  81 (15) 93 (60) 55 (90) 57 (90) 68 (90)",
-    "  Ada       360 min         -30 min          -5 min  61 (5)  17 (90) 41 (90) 53 (90) 97 (90)",
-    "  You       365 min           0 min          30 min  71 (10) 82 (55) 04 (90) 75 (90) 91 (90)",
+    "           total  saved by  paid for",
+    "            wait     swaps     steps  tickets (minutes)",
+    "  Cleo   280 min    40 min   -15 min  12 (30) 22 (35) 72 (50) 15 (90) 40 (90)",
+    "  Boris  335 min   -10 min   -10 min  81 (15) 93 (60) 55 (90) 57 (90) 68 (90)",
+    "  Ada    360 min   -30 min    -5 min  61 (5)  17 (90) 41 (90) 53 (90) 97 (90)",
+    "  You    365 min     0 min    30 min  71 (10) 82 (55) 04 (90) 75 (90) 91 (90)",
     "Cleo wins.",
   ])
 }
@@ -135,11 +140,12 @@ test "you can't buy while an offer waits, or buy what the calls have shown" with
     "You keep 04.",
     "4:20  Now serving 92. Nobody stirs.",
     "You already know Ada's step.",
-    `You pay Boris 5 min. Boris whispers the flip: "If it ends in 6, reverse its digits."`,
-    "  Cleo      295 min          40 min           0 min  12 (30) 22 (35) 72 (50) 15 (90) 40 (90)",
-    "  You       340 min           0 min           5 min  71 (10) 82 (55) 04 (90) 75 (90) 91 (90)",
-    "  Boris     340 min         -10 min          -5 min  81 (15) 93 (60) 55 (90) 57 (90) 68 (90)",
-    "  Ada       365 min         -30 min           0 min  61 (5)  17 (90) 41 (90) 53 (90) 97 (90)",
+    "You pay Boris 5 min. Boris whispers the flip:",
+    `  "If it ends in 6, reverse its digits."`,
+    "  Cleo   295 min    40 min     0 min  12 (30) 22 (35) 72 (50) 15 (90) 40 (90)",
+    "  You    340 min     0 min     5 min  71 (10) 82 (55) 04 (90) 75 (90) 91 (90)",
+    "  Boris  340 min   -10 min    -5 min  81 (15) 93 (60) 55 (90) 57 (90) 68 (90)",
+    "  Ada    365 min   -30 min     0 min  61 (5)  17 (90) 41 (90) 53 (90) 97 (90)",
   ])
 }
 
@@ -148,11 +154,12 @@ test "a yes sells your step, and the buyer trades on it at once" with scenarios 
     "Ada offers you 5 min for your step. Yes, no or notes?",
     "Ada pays you 5 min for the jump.",
     `Ada offers Cleo 97 for 15. Cleo: "No, thank you."`,
-    "         total wait  saved by swaps  paid for steps  tickets (minutes)",
-    "  Cleo      295 min          40 min           0 min  12 (30) 22 (35) 72 (50) 15 (90) 40 (90)",
-    "  You       335 min           0 min           0 min  71 (10) 82 (55) 04 (90) 75 (90) 91 (90)",
-    "  Ada       335 min           0 min           0 min  61 (5)  93 (60) 17 (90) 53 (90) 97 (90)",
-    "  Boris     375 min         -40 min           0 min  81 (15) 41 (90) 55 (90) 57 (90) 68 (90)",
+    "           total  saved by  paid for",
+    "            wait     swaps     steps  tickets (minutes)",
+    "  Cleo   295 min    40 min     0 min  12 (30) 22 (35) 72 (50) 15 (90) 40 (90)",
+    "  You    335 min     0 min     0 min  71 (10) 82 (55) 04 (90) 75 (90) 91 (90)",
+    "  Ada    335 min     0 min     0 min  61 (5)  93 (60) 17 (90) 53 (90) 97 (90)",
+    "  Boris  375 min   -40 min     0 min  81 (15) 41 (90) 55 (90) 57 (90) 68 (90)",
     "Cleo wins.",
   ])
 }
@@ -161,7 +168,7 @@ test "nothing but a yes sells your step" with scenarios {
   reply = each("no\n", "sit\n", "", "\n", "buy boris\n", "91 93\n", "yes please\n", "notes\n")
   expect_lines("buy ada\n\n{reply}", [
     "You keep your step.",
-    "  You       340 min           0 min           5 min  71 (10) 82 (55) 04 (90) 75 (90) 91 (90)",
+    "  You    340 min     0 min     5 min  71 (10) 82 (55) 04 (90) 75 (90) 91 (90)",
   ])
 }
 
@@ -178,10 +185,10 @@ test "each visitor who sold to you shops once, in its turn" with scenarios {
     "Ada pays you 5 min for the jump.",
     "  Boris bought the jump from you for 5 min.",
     "4:10  Now serving 71. That's yours!",
-    "  Cleo      280 min          40 min         -15 min  12 (30) 22 (35) 72 (50) 15 (90) 57 (90)",
-    "  Ada       335 min           0 min           0 min  61 (5)  93 (60) 17 (90) 41 (90) 97 (90)",
-    "  You       355 min           0 min          20 min  71 (10) 82 (55) 04 (90) 75 (90) 91 (90)",
-    "  Boris     370 min         -40 min          -5 min  81 (15) 40 (90) 53 (90) 55 (90) 68 (90)",
+    "  Cleo   280 min    40 min   -15 min  12 (30) 22 (35) 72 (50) 15 (90) 57 (90)",
+    "  Ada    335 min     0 min     0 min  61 (5)  93 (60) 17 (90) 41 (90) 97 (90)",
+    "  You    355 min     0 min    20 min  71 (10) 82 (55) 04 (90) 75 (90) 91 (90)",
+    "  Boris  370 min   -40 min    -5 min  81 (15) 40 (90) 53 (90) 55 (90) 68 (90)",
   ])
 
   with_tool(() => {
@@ -193,13 +200,14 @@ test "a sale between visitors keeps the step from you, and sends nobody shopping
   expect_lines(
     "buy ada\nsit\n",
     expected: [
-      `You pay Ada 5 min. Ada whispers the flip: "If it ends in 6, reverse its digits."`,
+      "You pay Ada 5 min. Ada whispers the flip:",
+      `  "If it ends in 6, reverse its digits."`,
       "4:05  Now serving 51. That's yours!",
       "Ada pays Boris 5 min for the jump.",
-      "  Ada       295 min          40 min           0 min  87 (20) 70 (45) 82 (50) 21 (90) 81 (90)",
-      "  Boris     330 min           0 min          -5 min  11 (30) 46 (35) 03 (90) 53 (90) 57 (90)",
-      "  You       340 min           0 min           5 min  51 (5)  61 (60) 20 (90) 36 (90) 45 (90)",
-      "  Cleo      375 min         -40 min           0 min  75 (15) 02 (90) 37 (90) 74 (90) 85 (90)",
+      "  Ada    295 min    40 min     0 min  87 (20) 70 (45) 82 (50) 21 (90) 81 (90)",
+      "  Boris  330 min     0 min    -5 min  11 (30) 46 (35) 03 (90) 53 (90) 57 (90)",
+      "  You    340 min     0 min     5 min  51 (5)  61 (60) 20 (90) 36 (90) 45 (90)",
+      "  Cleo   375 min   -40 min     0 min  75 (15) 02 (90) 37 (90) 74 (90) 85 (90)",
     ],
     seed: 3,
   )
@@ -298,7 +306,8 @@ fn expect_closing(input: Str, between: Str, totals: [Int], seed: Int = 1) {
     closing = output.cut_text("The shutter comes down").1 else panic("the day is played out")
     last_working = closing.cut_text("\n  5:00  ").1 else panic("the workings end at five")
     rest = last_working.cut('\n').1 else panic("more follows them")
-    expect rest.starts_with("{between}\n         total wait")
+    heading = if between.contains(" bought ") { "  total  saved by" } else { "total wait" }
+    expect rest.starts_with("{between}\n         {heading}")
     expect_totals(output, totals)
   })
 }

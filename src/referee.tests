@@ -236,7 +236,7 @@ fn Referee.hear_purchase(edit self, seller: Seat) {
 
   price = 5 + 5 * @your_purchases().size
   step = @deal.rule.step(slot).describe()
-  @expect_text("You pay {name} {price} min. {name} whispers the {slot.name}: \"{step}\"")
+  @expect_text("You pay {name} {price} min. {name} whispers the {slot.name}:\n  \"{step}\"")
   @record(Sale { buyer: :you, seller, slot, price })
   @sellers.push(seller)
 }
@@ -323,14 +323,18 @@ fn Referee.check_closing(self, seed: Int) {
 
   ranked = Seat.all.sorted_by(seat => @total(seat))
   winners = ranked.filter(seat => @total(seat) == @total(ranked[0]))
-  paid = if @sales.is_empty() { "" } else { " paid for steps" }
-  heading = "total wait saved by swaps{paid} tickets (minutes)"
-  expect lines.last_items(7)
-    == [heading] + ranked.map(seat => @score_line(seat)) + ["", verdict(winners)]
+  headings: List<Text> = if @sales.is_empty() {
+    ["total wait saved by swaps tickets (minutes)"]
+  } else {
+    ["total saved by paid for", "wait swaps steps tickets (minutes)"]
+  }
+
+  ending = headings + ranked.map(seat => @score_line(seat)) + ["", verdict(winners)]
+  expect lines.last_items(ending.size) == ending
   expect Seat.all.sum(seat => @total(seat)) == 1340
 
   workings_end = lines.find(@working_line(12)) else panic("the last call has its working")
-  between = @unread.reversed()[workings_end + 1..lines.size - 7].join("\n")
+  between = @unread.reversed()[workings_end + 1..lines.size - ending.size].join("\n")
   expect between == if @deals.is_empty() { "" } else { "\n{@ledger()}\n" }
   expect not between.contains("isn't known")
   for seat in Seat.all {

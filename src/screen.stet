@@ -95,7 +95,9 @@ pub fn board(game: Game) -> Text {
     ])
   }
 
-  left = (calls_per_day - game.clerk.calls_made()).with_noun("call", "calls")
+  // The last board has no room for the word.
+  calls_left = calls_per_day - game.clerk.calls_made()
+  left = if calls_left == 1 { "1" } else { "{calls_left} calls" }
   """
 
     {indented(unicode.format_table(rows, []))}
@@ -241,10 +243,14 @@ fn scores(game: Game, dealt: Holders) -> Text {
   day = game.clerk.shown
   holders = game.tickets.holders
   totals = Seat.all.map(seat => score.total(seat, holders, game.sales, day))
-  var headings: List<Text> = ["total wait", "saved by swaps"]
-  if not game.sales.is_empty() { headings.push("paid for steps") }
 
-  var rows: List<List<Text>> = [[""] + headings + ["tickets (minutes)"]]
+  // With a column for sales, the headings need two lines to fit in 80 columns.
+  var rows: List<List<Text>> = if game.sales.is_empty() {
+    [["", "total wait", "saved by swaps", "tickets (minutes)"]]
+  } else {
+    [["", "total", "saved by", "paid for"], ["", "wait", "swaps", "steps", "tickets (minutes)"]]
+  }
+
   for seat in Seat.all.sorted_by(seat => totals[Int(seat)]) {
     saved = score.ticket_waits(seat, dealt, day) - score.ticket_waits(seat, holders, day)
     var row: List<Text> = [name(seat), "{totals[Int(seat)]} min", "{saved} min"]
@@ -256,7 +262,8 @@ fn scores(game: Game, dealt: Holders) -> Text {
     rows.push(row)
   }
 
-  alignments = [unicode.Align.left] + headings.map(_ => unicode.Align.right)
+  figures = if game.sales.is_empty() { 2 } else { 3 }
+  alignments = [unicode.Align.left] + List.filled(figures, unicode.Align.right)
   winners = score.winners(holders, game.sales, day)
   "{indented(unicode.format_table(rows, alignments))}\n\n{outcome(winners)}"
 }

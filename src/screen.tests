@@ -71,7 +71,8 @@ test "any board has each ticket with its holder, waiting or served" (seed: Int, 
   }
 
   shown = ([deal.yesterday] + served).map(number => number.zero_pad(2))
-  expect lines[6].starts_with("  Board: {shown.join(" > ")}  ({12 - calls} call")
+  left = if calls == 11 { "1 left" } else { "{12 - calls} calls left" }
+  expect lines[6] == "  Board: {shown.join(" > ")}  ({left})"
 }
 
 test "the welcome and the board give away your step and no other" (seed: Int) {

@@ -43,7 +43,7 @@ pub fn objection(problem: BadOffer) -> Text {
 pub fn purchase(purchase: Purchase) -> Text {
   Purchase { sale, step } = purchase
   seller = name(sale.seller)
-  "You pay {seller} {sale.price} min. {seller} whispers the {sale.slot.name}: \"{step.describe()}\""
+  "You pay {seller} {sale.price} min. {seller} whispers the {sale.slot.name}:\n  \"{step.describe()}\""
 }
 
 pub fn already_known(seller: Seat) -> Text { "You already know {name(seller)}'s step." }

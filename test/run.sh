@@ -3,10 +3,12 @@
 set -eu
 
 # Checks that the game in the file `out` made twelve different calls, and that the totals add up to
-# what was dealt, since a swap or a sale only moves minutes from one player to another.
+# what was dealt, since a swap or a sale only moves minutes from one player to another. No line may
+# be wider than 80 columns.
 check_game() {
   [ "$(grep -o 'Now serving ..' out | sort -u | wc -l)" -eq 12 ]
   [ "$(awk '$3 == "min" { total += $2 } END { print total }' out)" -eq 1340 ]
+  [ "$(awk 'length > 80' out | wc -l)" -eq 0 ]
 }
 
 for seed in $(seq 1 40) -9223372036854775808 9223372036854775807; do
@@ -23,7 +25,7 @@ buy boris
 buy cleo
 wait' | "$PROGRAM" --seed="$seed" > out
   check_game
-  grep -q 'paid for steps' out
+  grep -q 'paid for' out
 done
 
 # Asking for a step 100,000 times buys it once.
