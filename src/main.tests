@@ -462,6 +462,34 @@ test "each step that you buy has its own line, however short" with scenarios {
   expect_block("buy ada\nbuy boris\nquit\n", expected)
 }
 
+test "buy from ada buys her step, and she shops while her calls are open" with scenarios {
+  input = "BUY From Ada\n\nyes\nsit\n"
+  expect_lines(input, [
+    "You pay Ada 5 min. Ada whispers the add:",
+    `  "Add 10."`,
+    "4:05  Now serving 61. Ada goes up to the counter.",
+    "Ada offers you 5 min for your step. Yes, no or notes?",
+    "Ada pays you 5 min for the jump.",
+  ])
+
+  with_tool(() => {
+    output = run_command("--seed 1", input: input).stdout
+    expect output == run_command("--seed 1", input: "buy ada\n\nyes\nsit\n").stdout
+    expect_totals(output, [335, 335, 375, 295])
+  })
+}
+
+test "any other line that begins with buy is told what to type, and costs nothing" with scenarios {
+  with_tool(() => {
+    input = "buy\nbuy from\nbuy from you\nbuy add\nbuy from ada boris\nsit\n"
+    output = run_command("--seed 1", input: input).stdout
+    hints = "{your_move}\nType buy ada, buy boris or buy cleo.\n".repeat(5)
+    expect output.contains("{hints}{your_move}\n")
+    expect output.replace(hints, "") == run_command("--seed 1", input: "sit\n").stdout
+    expect_totals(output, [335, 365, 345, 295])
+  })
+}
+
 // Types ahead, so that any kind of line may meet either prompt. Half are swaps of dealt tickets.
 fn random_input(deal: Deal, seed: Int) -> Text {
   var rng = random.new(seed), input = ""
