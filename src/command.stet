@@ -90,6 +90,17 @@ test "a swap keeps its two numbers, and their order" (given: Number, wanted: Num
   }
 }
 
+test "a line whose first word is buy names a seller just if it's buy NAME or buy from NAME" {
+  buy = each("buy", " BUY", "Buy\t")
+  from = each("", "from ", "FROM  ", "from from ", "to ", "ada ")
+  name = each("ada", "Boris", "CLEO", "you", "add", "12", "adam")
+  more = each<List<u8>>([], [' '], [' ', 'x'], [0xff], [' ', 0xff])
+  is_purchase = from.trim() is "" | "from" | "FROM" and more.trim().is_empty()
+  seller = [Seat.ada, :boris, :cleo].first_where(seat => seat.name == name.lower_ascii())
+  expect parse(concat(["{buy} {from}{name}", more]))
+    == :buy(if is_purchase { seller } else { none })
+}
+
 test "only y and yes are a yes" {
   word = each("y", "yes", "ye", "yess", "n", "no", "w", "s", "sit", "ok", "1", "?", "")
   more = each("", " ", " no", " y", " 12 34")

@@ -490,6 +490,17 @@ test "any other line that begins with buy is told what to type, and costs nothin
   })
 }
 
+test "each line that the reply to a bad purchase suggests makes a purchase" with scenarios {
+  with_tool(() => {
+    output = run_command("--seed 1", input: "buy\nquit\n").stdout
+    reply = output.cut_text("{your_move}\n").1?.cut('\n').0 else panic("buy gets a reply")
+    choices = reply.trim_prefix("Type ").trim_suffix(".").replace(" or ", ",")
+    for line in choices.split(',') {
+      expect run_command("--seed 1", input: "{line}\nquit\n").stdout.contains("\nYou pay ")
+    }
+  })
+}
+
 // Types ahead, so that any kind of line may meet either prompt. Half are swaps of dealt tickets.
 fn random_input(deal: Deal, seed: Int) -> Text {
   var rng = random.new(seed), input = ""
