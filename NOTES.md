@@ -40,6 +40,8 @@
 - On your move you may buy the step that a visitor was told. It always sells, and it's still your move.
   A refusal costs nothing and changes nothing: you can't buy a step for which your notes leave just one
   possibility, or while an offer is waiting for your answer.
+- On your move, a line whose first word is `buy`, but that isn't `buy NAME` or `buy from NAME` for a
+  visitor, gets "Type buy ada, buy boris or buy cleo." and costs nothing. Capitals don't matter.
 - A visitor who has sold to you tries once to buy a step, at its next turn, before it chooses its
   ticket offer. It has no turn after the last call. Selling to a visitor sends nobody shopping.
 - It wants the step with the most possibilities in its own notebook, or the earlier step on a tie. Each

@@ -17,7 +17,7 @@ with the day's deals and everyone's total, and the lowest wins.
 | Type | To |
 |-|-|
 | `swap 91 93`, or `91 93` | offer your 91 for someone's 93 |
-| `buy ada` | buy the step that Ada, Boris or Cleo was told. Your first costs 5 minutes, your second 10 and your third 15 |
+| `buy ada`, or `buy from ada` | buy the step that Ada, Boris or Cleo was told. Your first costs 5 minutes, your second 10 and your third 15 |
 | `yes`, `no` | answer an offer for a ticket or for your step |
 | Enter, or `wait` | wait for the next call |
 | `notes` | see which rules still fit your steps and the calls, and what they predict for each ticket |

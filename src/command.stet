@@ -32,7 +32,7 @@ pub const help = """
 
 // Returns none for a line that isn't a command.
 pub fn parse(line: [u8]) -> Command? {
-  text = (try line.utf8()).lower_ascii()
+  text = line.utf8_lossy().lower_ascii()
   match text.words().list() {
     [] | ["wait" | "w"] => :wait
     ["yes" | "y"] => :yes
@@ -43,7 +43,7 @@ pub fn parse(line: [u8]) -> Command? {
     ["sit"] => :sit
     ["help" | "h" | "?"] => :help
     ["quit" | "q"] => :quit
-    ["buy", name] => :buy(visitor(name))
+    ["buy", name] | ["buy", "from", name] => :buy(visitor(name))
     ["buy", ..] => :buy(none)
     [given, wanted] | ["swap" | "s", given, wanted] | ["swap" | "s", given, "for", wanted] =>
       :swap(try ticket(given), try ticket(wanted))

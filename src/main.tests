@@ -115,9 +115,9 @@ test "each purchase costs more, and a refusal doesn't count as one" with scenari
     "You pay Ada 5 min. Ada whispers the add:",
     `  "Add 10."`,
     "You already know Ada's step.",
-    "Buy from Ada, Boris or Cleo.",
-    "Buy from Ada, Boris or Cleo.",
-    "Buy from Ada, Boris or Cleo.",
+    "Type buy ada, buy boris or buy cleo.",
+    "Type buy ada, buy boris or buy cleo.",
+    "Type buy ada, buy boris or buy cleo.",
     "You pay Boris 10 min. Boris whispers the flip:",
     `  "If it ends in 6, reverse its digits."`,
     "You pay Cleo 15 min. Cleo whispers the skip:",
@@ -526,7 +526,8 @@ fn with_purchases(input: Str, seed: Int) -> Text {
   for line in input.lines() {
     name = rng.choice(["Ada", "Boris", "Cleo", "Ada", "Boris", "Cleo", "You", ""])
       else panic("there are names")
-    if rng.chance(frequency) { mixed.add("buy {name}\n") }
+    verb = if rng.chance(0.5) { "buy" } else { "buy from" }
+    if rng.chance(frequency) { mixed.add("{verb} {name}\n") }
     mixed.add("{line}\n")
   }
 

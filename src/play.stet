@@ -156,7 +156,7 @@ fn Player.make_offers(edit self, edit game: Game) {
         Console.print(talk.exchange(exchange))
         if exchange.verdict is :accepts { @look_at(game) }
       }
-      :buy(none) => Console.print("Buy from Ada, Boris or Cleo.")
+      :buy(none) => Console.print("Type buy ada, buy boris or buy cleo.")
       :buy(some(seller)) => {
         purchase = game.buy(seller) catch _ {
           Console.print(talk.already_known(seller))

@@ -171,8 +171,9 @@ fn Referee.take_input(edit self) {
     (["yes" | "no" | "sit"], true) => @hear_your_answer(typed == "yes")
     (_, true) => @expect_text("Please answer the offer first.")
     (["swap", given, wanted], false) => @hear_your_offer(number(given), number(wanted))
-    (["buy", name], false) if name is "Ada" | "Boris" | "Cleo" => @hear_purchase(seat_named(name))
-    (["buy", ..], false) => @expect_text("Buy from Ada, Boris or Cleo.")
+    (["buy", name] | ["buy", "from", name], false) if name is "Ada" | "Boris" | "Cleo" =>
+      @hear_purchase(seat_named(name))
+    (["buy", ..], false) => @expect_text("Type buy ada, buy boris or buy cleo.")
     (["wait" | "sit"], false) => {}
     else => @expect_text("There's no offer to answer.")
   }
