@@ -1,10 +1,7 @@
 # Notes
 
 ## Open questions about the spec
-- **Should `ledger` give a swap's saving before you could know it?** The ticket has every swap say who
-  saved how much. But a wait depends on calls that are still to come, so "You saved 30 min." at 4:00
-  would tell you about the secret rule, which rule 8 forbids. Rule 8 is kept: such a swap is listed, and
-  ends with "The saving isn't known yet." The ticket's cases and the closing ledger aren't affected.
+None.
 
 ## Rules that must always hold
 1. The clerk's rule is fixed before play, and every call follows it.
@@ -66,7 +63,8 @@
 - A swap in the ledger begins with the player who offered it. Whoever got the ticket with the shorter
   wait saved the difference, whoever holds the tickets later. A sale is worded as on the board.
 - The ledger gives a swap's saving as soon as every rule left in your notes makes it the same. That's
-  always so once both tickets have been called, and at closing time.
+  always so once both tickets have been called, and at closing time. Until then the swap ends with
+  "The saving isn't known yet.", even where you could tell who saved but not how much.
 - At closing time, if there was any deal, the ledger comes between the workings and the totals.
 - `notes` rounds chances down, so a call that's listed at 0% is still possible.
 - The end of input counts as `sit`: every later offer is refused, and the day is played out.

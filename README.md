@@ -32,18 +32,22 @@ For a quick win, try `echo 'swap 45 87' | tmp/main --seed 3`.
 - A visitor who wants your ticket probably knows something. They think the same of you, and more so
   each time you pester them. Ada is the most trusting, and Cleo the least.
 - Buying a step can arm a rival. The seller then tries once to buy a step too, perhaps yours.
-- Every notebook knows that each step changes at least one of the day's calls. But it ignores two other
-  facts, which you can use:
-  - The tickets. Eight of the twelve calls are on somebody's ticket, two in each hand that's dealt.
-  - That two of the steps change nothing in the day's first half.
+- Eight of the twelve calls are on somebody's ticket. No notebook takes that into account, but you can.
 
-## Two limits
-Only a player with a computer can fully exploit either of these, so both are left as they are.
-- **The even deal can give the calls away.** Each hand has two calls and the same total. In about 84%
-  of games, only one day's calls fit that and the opening board. The visitors don't use this.
+## Limits
+Every notebook, yours and the visitors', knows that each step changes at least one of the day's calls.
+It ignores two other facts, so `notes` can still list a rule or a call that they rule out.
+- **Notebooks ignore the tickets,** though those are dealt by the rule.
+- **Notebooks ignore that two of the steps change nothing in the day's first half.**
+
+Only a player with a computer can fully exploit the next two, so both are left as they are. The figures
+are for games 1 to 2,000.
+- **The even deal can give the calls away.** Each hand has two calls and the same total. In about 90%
+  of games, only one day's calls fit that, the opening board, and every step's changing a call. The
+  visitors don't use this.
 - **Your offers are unlimited, and the answers can give steps away.** "No, thank you" always means that
-  a visitor expects no gain. Trying every swap before the first call reveals all three visitors' steps
-  in about 83% of games.
+  a visitor expects no gain. Trying every swap before the first call, including those of the tickets
+  that you get by it, reveals all three visitors' steps in about 95% of games.
 
 ## What's proved
 The proofs are about the game's own records. Two jobs are only tested, for every rule below: working out
@@ -69,7 +73,7 @@ The *bystander* is an imaginary onlooker who was told no step.
   haven't bought makes no difference to your welcome, board, notes or ledger, or to how a call is
   announced. That no other line gives it away is only tested.
 - A step can still be worked out from the tickets, which are dealt by the rule, or from the visitors'
-  offers, answers and shopping. Those can give away a lot: see "Two limits".
+  offers, answers and shopping. Those can give away a lot: see "Limits".
 
 **Tickets and swaps**
 - Each ticket has one holder. None appears or vanishes, and a called ticket stays where it is.
@@ -94,7 +98,7 @@ The *bystander* is an imaginary onlooker who was told no step.
   pays 5 minutes. It asks for the step with the most possibilities in its own notebook, the earlier on
   a tie. That every visitor gets its turn is only tested.
 - No visitor asks or pays for a step once every rule in its notebook makes the same remaining calls.
-  Its try is used up all the same.
+  Its try is used up all the same. Playing each rule out to closing time is only tested.
 - Your step is sold only if you say yes to the question about that very offer.
 - Each sale is recorded once and never undone, and nothing else is recorded as one. A sale moves no
   ticket, and doesn't count as an eager offer.

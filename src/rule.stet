@@ -100,7 +100,7 @@ fn Rule.needs(self, slot: Slot, shown: [Number]) -> Bool {
 
   Working { added, flipped, jumped, called } = @work_out(shown)
   match slot {
-    :add => true
+    :add => true  // One call may not need it, but no whole day can do without it.
     :flip => first_callable(@jump(added), @divisor, shown) != called
     :jump => first_callable(flipped, @divisor, shown) != called
     :skip => first_callable(jumped, none, shown) != called
