@@ -50,7 +50,8 @@ None.
 - Sales are public, apart from the step itself. The board lists them, below the steps that you know.
   The bystander's figures ignore them.
 - Once there has been a sale, the closing table has "paid for steps", which is negative for a net
-  seller. "Total wait" includes it, and "saved by swaps" counts tickets alone. The headings then take two lines.
+  seller. "Total wait" includes it, and "saved by swaps" counts tickets alone. The headings then
+  take two lines.
 - A visitor makes and judges ticket offers by all the steps that it knows.
 - A visitor offers only a swap that's good by its own notebook and doesn't look bad to a bystander,
   and never for a pair of tickets that has come up before.
