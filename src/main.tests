@@ -1,43 +1,16 @@
-// These tests play the real program on a simulated machine. In game 1 you hold 04 71 75 82 91, and
-// after the third call Boris offers you his 55 for your 04, and after the fourth his 93 for
-// your 82.
+// These tests play the real program on a simulated machine.
 import random
-import server/scenarios { CommandResult, becomes_true, run_command, start_command }
+import server/scenarios { becomes_true, run_command, start_command }
 import ./deal { Deal }
 import ./referee
 import ./tickets { Seat, Tickets }
-
-fn with_tool(scene: fn()) { scenarios.run(main, autostart: false, scene) }
-
-// Plays a game, and expects these lines in this order, with any others between them.
-fn expect_lines(input: Str, expected: [Str], seed: Int = 1) {
-  with_tool(() => {
-    result = run_command("--seed {seed}", input: input)
-    expect result.exit_code == 0 and result.stderr == ""
-    expect result.stdout.ends_with("\n")
-
-    var found = List<Text>()
-    for line in result.stdout.lines() {
-      if expected.get(found.size) == line { found.push(line) }
-    }
-
-    expect found.join("\n") == expected.join("\n")
-  })
-}
-
-// Refuses every offer until it's your move after this many calls. A spare "no" does nothing.
-fn refusing_for(calls: Size) -> Text { "{"no\nno\nno\nwait\n".repeat(calls)}no\nno\nno\n" }
-
-// Expects the closing table in `output` to have these totals for you, Ada, Boris and Cleo.
-fn expect_totals(output: Str, totals: [Int]) {
-  rows = output.lines().last_items(6).map(line => line.words().list().join(" "))
-  for at, name in ["You", "Ada", "Boris", "Cleo"] {
-    expect rows.any(row => row.starts_with("{name} {totals[at]} min "))
-  }
+import ./whole_games/helpers {
+  expect_block, expect_closing, expect_lines, expect_totals, heading, heading_after_sale, play,
+  refusing_for, with_tool, your_move,
 }
 
 test "a good swap saves you time" with scenarios {
-  expect_lines(each("swap 91 93\nsit\n", "swap 91 93\n"), [
+  expect_lines(play(each("swap 91 93\nsit\n", "swap 91 93\n")), [
     `You offer Ada 91 for 93. Ada: "Deal!"`,
     "  You    jump   04 71 75 82 93",
     "5:00  Now serving 93. That's yours!",
@@ -52,11 +25,11 @@ test "a good swap saves you time" with scenarios {
 }
 
 test "the README's swap wins the game" with scenarios {
-  expect_lines("swap 45 87\n", [`You offer Ada 45 for 87. Ada: "Deal!"`, "You win!"], seed: 3)
+  expect_lines(play("swap 45 87\n", seed: 3), [`You offer Ada 45 for 87. Ada: "Deal!"`, "You win!"])
 }
 
 test "a yes takes a visitor's offer" with scenarios {
-  expect_lines("\n\n\nno\n\nyes\n", [
+  expect_lines(play("\n\n\nno\n\nyes\n"), [
     "Boris offers you 93 for your 82. Yes, no or notes?",
     "You hand over 82 and take 93.",
     "4:55  Now serving 82. Boris goes up to the counter.",
@@ -67,11 +40,11 @@ test "a yes takes a visitor's offer" with scenarios {
 
 test "nothing but a yes gives your ticket away" with scenarios {
   reply = each("no\n", "sit\n", "", "\n", "82 93\n", "yes please\n", "board\nnotes\nhelp\n")
-  expect_lines("\n\n\nno\n\n{reply}", ["You keep 82.", "4:55  Now serving 82. That's yours!"])
+  expect_lines(play("\n\n\nno\n\n{reply}"), ["You keep 82.", "4:55  Now serving 82. That's yours!"])
 }
 
 test "a mistake is explained, and costs no time" with scenarios {
-  expect_lines("\nyes\n4 100\n17 4\n4 5\n4 71\n4 61\nquit\n", [
+  expect_lines(play("\nyes\n4 100\n17 4\n4 5\n4 71\n4 61\nquit\n"), [
     "4:05  Now serving 61. Ada goes up to the counter.",
     "There's no offer to answer.",
     "I didn't follow that. Tickets run from 00 to 99. Try help.",
@@ -85,14 +58,14 @@ test "a mistake is explained, and costs no time" with scenarios {
 
 test "pestering spoils a swap that would have been taken" with scenarios {
   pestering = "82 61\n".repeat(10)
-  expect_lines("{pestering}91 93\nquit\n", [
+  expect_lines(play("{pestering}91 93\nquit\n"), [
     `You offer Ada 82 for 61. Ada: "No, thank you."`,
     `You offer Ada 91 for 93. Ada: "Why so keen? No."`,
   ])
 }
 
 test "a step that you buy is whispered, and your notes use it" with scenarios {
-  expect_lines("buy ada\nnotes\nsit\n", [
+  expect_lines(play("buy ada\nnotes\nsit\n"), [
     "You pay Ada 5 min. Ada whispers the add:",
     `  "Add 10."`,
     "Your move: swap YOURS THEIRS, buy NAME, Enter to wait, notes or help.",
@@ -111,7 +84,8 @@ test "a step that you buy is whispered, and your notes use it" with scenarios {
 }
 
 test "each purchase costs more, and a refusal doesn't count as one" with scenarios {
-  expect_lines("buy ada\nbuy ada\nbuy dave\nbuy you\nbuy\nBUY Boris\nbuy cleo\nnotes\nsit\n", [
+  output = play("buy ada\nbuy ada\nbuy dave\nbuy you\nbuy\nBUY Boris\nbuy cleo\nnotes\nsit\n")
+  expect_lines(output, [
     "You pay Ada 5 min. Ada whispers the add:",
     `  "Add 10."`,
     "You already know Ada's step.",
@@ -134,7 +108,7 @@ test "each purchase costs more, and a refusal doesn't count as one" with scenari
 }
 
 test "you can't buy while an offer waits, or buy what the calls have shown" with scenarios {
-  expect_lines("\n\n\nbuy boris\nno\n\nno\nbuy ada\nbuy boris\nsit\n", [
+  expect_lines(play("\n\n\nbuy boris\nno\n\nno\nbuy ada\nbuy boris\nsit\n"), [
     "Boris offers you 55 for your 04. Yes, no or notes?",
     "Please answer the offer first.",
     "You keep 04.",
@@ -150,7 +124,7 @@ test "you can't buy while an offer waits, or buy what the calls have shown" with
 }
 
 test "a yes sells your step, and the buyer trades on it at once" with scenarios {
-  expect_lines("buy ada\n\nyes\nsit\n", [
+  expect_lines(play("buy ada\n\nyes\nsit\n"), [
     "Ada offers you 5 min for your step. Yes, no or notes?",
     "Ada pays you 5 min for the jump.",
     `Ada offers Cleo 97 for 15. Cleo: "No, thank you."`,
@@ -166,15 +140,15 @@ test "a yes sells your step, and the buyer trades on it at once" with scenarios 
 
 test "nothing but a yes sells your step" with scenarios {
   reply = each("no\n", "sit\n", "", "\n", "buy boris\n", "91 93\n", "yes please\n", "notes\n")
-  expect_lines("buy ada\n\n{reply}", [
+  expect_lines(play("buy ada\n\n{reply}"), [
     "You keep your step.",
     "  You    340 min     0 min     5 min  71 (10) 82 (55) 04 (90) 75 (90) 91 (90)",
   ])
 }
 
 test "each visitor who sold to you shops once, in its turn" with scenarios {
-  input = "buy ada\nbuy boris\nbuy cleo\n\nyes\nno\nyes\nboard\nsit\n"
-  expect_lines(input, [
+  output = play("buy ada\nbuy boris\nbuy cleo\n\nyes\nno\nyes\nboard\nsit\n")
+  expect_lines(output, [
     "4:05  Now serving 61. Ada goes up to the counter.",
     "Boris offers you 5 min for your step. Yes, no or notes?",
     "Boris pays you 5 min for the jump.",
@@ -190,56 +164,36 @@ test "each visitor who sold to you shops once, in its turn" with scenarios {
     "  You    355 min     0 min    20 min  71 (10) 82 (55) 04 (90) 75 (90) 91 (90)",
     "  Boris  370 min   -40 min    -5 min  81 (15) 40 (90) 53 (90) 55 (90) 68 (90)",
   ])
-
-  with_tool(() => {
-    expect run_command("--seed 1", input: input).stdout.count("min for your step") == 3
-  })
+  expect output.count("min for your step") == 3
 }
 
 test "a sale between visitors keeps the step from you, and sends nobody shopping" with scenarios {
-  expect_lines(
-    "buy ada\nsit\n",
-    expected: [
-      "You pay Ada 5 min. Ada whispers the flip:",
-      `  "If it ends in 6, reverse its digits."`,
-      "4:05  Now serving 51. That's yours!",
-      "Ada pays Boris 5 min for the jump.",
-      "  Ada    295 min    40 min     0 min  87 (20) 70 (45) 82 (50) 21 (90) 81 (90)",
-      "  Boris  330 min     0 min    -5 min  11 (30) 46 (35) 03 (90) 53 (90) 57 (90)",
-      "  You    340 min     0 min     5 min  51 (5)  61 (60) 20 (90) 36 (90) 45 (90)",
-      "  Cleo   375 min   -40 min     0 min  75 (15) 02 (90) 37 (90) 74 (90) 85 (90)",
-    ],
-    seed: 3,
-  )
+  expect_lines(play("buy ada\nsit\n", seed: 3), [
+    "You pay Ada 5 min. Ada whispers the flip:",
+    `  "If it ends in 6, reverse its digits."`,
+    "4:05  Now serving 51. That's yours!",
+    "Ada pays Boris 5 min for the jump.",
+    "  Ada    295 min    40 min     0 min  87 (20) 70 (45) 82 (50) 21 (90) 81 (90)",
+    "  Boris  330 min     0 min    -5 min  11 (30) 46 (35) 03 (90) 53 (90) 57 (90)",
+    "  You    340 min     0 min     5 min  51 (5)  61 (60) 20 (90) 36 (90) 45 (90)",
+    "  Cleo   375 min   -40 min     0 min  75 (15) 02 (90) 37 (90) 74 (90) 85 (90)",
+  ])
 
-  with_tool(() => {
-    output = run_command("--seed 3", input: "buy ada\n\nboard\nsit\n").stdout
-    (day, closing) = output.cut_text("The shutter comes down")
-    jump = "If it starts with 2, double it."
-    expect day.contains("Ada bought the jump from Boris for 5 min.") and not day.contains(jump)
-    expect closing is some(text) and text.contains(jump)
-    expect day.count(" pays ") == 1 and not day.contains("for your step")
-  })
+  output = play("buy ada\n\nboard\nsit\n", seed: 3)
+  (day, closing) = output.cut_text("The shutter comes down")
+  jump = "If it starts with 2, double it."
+  expect day.contains("Ada bought the jump from Boris for 5 min.") and not day.contains(jump)
+  expect closing is some(text) and text.contains(jump)
+  expect day.count(" pays ") == 1 and not day.contains("for your step")
 }
 
 test "the welcome and the help give the prices" with scenarios {
-  expect_lines("help\nquit\n", [
+  expect_lines(play("help\nquit\n"), [
     "To learn a visitor's step, type buy NAME. Your first purchase adds 5 minutes to",
     "your total, your second 10 and your third 15. Those come off the seller's total,",
     "  buy ada     buy a visitor's step, for 5 min, then 10, then 15",
   ])
 }
-
-// Plays a game, and expects these lines with none between them.
-fn expect_block(input: Str, expected: Str, seed: Int = 1) {
-  with_tool(() => {
-    result = run_command("--seed {seed}", input: input)
-    expect result.exit_code == 0 and result.stderr == ""
-    expect result.stdout.contains("\n{expected}\n")
-  })
-}
-
-const your_move = "Your move: swap YOURS THEIRS, buy NAME, Enter to wait, notes or help."
 
 test "an offer that's waiting isn't in the ledger, and is asked again" with scenarios {
   expected = """
@@ -248,7 +202,7 @@ test "an offer that's waiting isn't in the ledger, and is asked again" with scen
     Ada offers you 17 for your 88. Yes, no or notes?
     You keep 88.
     """
-  expect_block("ledger\nsit\n", expected, seed: 6)
+  expect_block(play("ledger\nsit\n", seed: 6), expected)
 }
 
 test "it's still your move after the ledger" with scenarios {
@@ -259,71 +213,55 @@ test "it's still your move after the ledger" with scenarios {
     {your_move}
     You walk out of the office.
     """
-  expect_block("no\nbuy cleo\nLEDGER\nquit\n", expected, seed: 91)
+  expect_block(play("no\nbuy cleo\nLEDGER\nquit\n", seed: 91), expected)
 }
 
 test "the ledger says who saved, once both tickets have been called" with scenarios {
   input = "{refusing_for(8)}ledger\nsit\n"
   deals = "Deals:\n  4:20  Boris gave Ada 27 for 29. Ada saved 10 min."
-  expect_block(input, "{your_move}\n{deals}\n{your_move}", seed: 58)
+  expect_block(play(input, seed: 58), "{your_move}\n{deals}\n{your_move}")
 }
 
 // Otherwise you'd learn at 4:00 that 93 is the last call, and that 41, 68 and 91 are hopeless.
 test "the ledger keeps back a saving that your notes don't settle" with scenarios {
-  expect_block(
-    "swap 91 93\nledger\nquit\n",
-    """
-      Deals:
-        4:00  Boris gave Ada 41 for 68. The saving isn't known yet.
-        4:00  Cleo gave Boris 40 for 72. The saving isn't known yet.
-        4:00  You gave Ada 91 for 93. The saving isn't known yet.
-      {your_move}
-      """,
-  )
+  expect_block(play("swap 91 93\nledger\nquit\n"), """
+    Deals:
+      4:00  Boris gave Ada 41 for 68. The saving isn't known yet.
+      4:00  Cleo gave Boris 40 for 72. The saving isn't known yet.
+      4:00  You gave Ada 91 for 93. The saving isn't known yet.
+    {your_move}
+    """)
 }
 
 test "the ledger gives a saving that your notes settle before any call" with scenarios {
-  expect_block(
-    "swap 91 93\nbuy ada\nbuy boris\nbuy cleo\nledger\nquit\n",
-    """
-      Deals:
-        4:00  Boris gave Ada 41 for 68. Neither saved any time.
-        4:00  Cleo gave Boris 40 for 72. Cleo saved 40 min.
-        4:00  You gave Ada 91 for 93. You saved 30 min.
-        4:00  You bought the add from Ada for 5 min.
-        4:00  You bought the flip from Boris for 10 min.
-        4:00  You bought the skip from Cleo for 15 min.
-      {your_move}
-      """,
-  )
-}
-
-// Plays a game, and expects just this between the rule's workings and the table of totals, and then
-// these totals for you, Ada, Boris and Cleo.
-fn expect_closing(input: Str, between: Str, totals: [Int], seed: Int = 1) {
-  with_tool(() => {
-    output = run_command("--seed {seed}", input: input).stdout
-    closing = output.cut_text("The shutter comes down").1 else panic("the day is played out")
-    last_working = closing.cut_text("\n  5:00  ").1 else panic("the workings end at five")
-    rest = last_working.cut('\n').1 else panic("more follows them")
-    heading = if between.contains(" bought ") { "  total  saved by" } else { "total wait" }
-    expect rest.starts_with("{between}\n         {heading}")
-    expect_totals(output, totals)
-  })
+  expect_block(play("swap 91 93\nbuy ada\nbuy boris\nbuy cleo\nledger\nquit\n"), """
+    Deals:
+      4:00  Boris gave Ada 41 for 68. Neither saved any time.
+      4:00  Cleo gave Boris 40 for 72. Cleo saved 40 min.
+      4:00  You gave Ada 91 for 93. You saved 30 min.
+      4:00  You bought the add from Ada for 5 min.
+      4:00  You bought the flip from Boris for 10 min.
+      4:00  You bought the skip from Cleo for 15 min.
+    {your_move}
+    """)
 }
 
 test "a day with no deals has no ledger at closing time" with scenarios {
-  expect_closing("ledger\nsit\n", "", [335, 335, 335, 335], seed: 6)
+  output = play("ledger\nsit\n", seed: 6)
+  expect_closing(output, "", heading)
+  expect_totals(output, [335, 335, 335, 335])
 }
 
 test "all four can share the win" with scenarios {
-  expect_lines("sit\n", ["You, Ada, Boris and Cleo tie for the shortest wait."], seed: 6)
+  expect_lines(play("sit\n", seed: 6), ["You, Ada, Boris and Cleo tie for the shortest wait."])
 }
 
 test "the ledger is printed at closing time, though you've already seen it" with scenarios {
   input = "{refusing_for(8)}ledger\nsit\n"
   deals = "\nDeals:\n  4:20  Boris gave Ada 27 for 29. Ada saved 10 min.\n"
-  expect_closing(input, deals, [335, 325, 345, 335], seed: 58)
+  output = play(input, seed: 58)
+  expect_closing(output, deals, heading)
+  expect_totals(output, [335, 325, 345, 335])
 }
 
 test "the closing ledger has every saving, even after your input ends" with scenarios {
@@ -334,7 +272,9 @@ test "the closing ledger has every saving, even after your input ends" with scen
       4:00  You gave Ada 91 for 93. You saved 30 min.
       4:10  Cleo gave Boris 57 for 40. Neither saved any time.
     """
-  expect_closing("swap 91 93\n", "\n{deals}\n", [305, 365, 375, 295])
+  output = play("swap 91 93\n")
+  expect_closing(output, "\n{deals}\n", heading)
+  expect_totals(output, [305, 365, 375, 295])
 }
 
 test "the closing ledger has the deals between visitors" with scenarios {
@@ -346,7 +286,9 @@ test "the closing ledger has the deals between visitors" with scenarios {
       4:05  Ada bought the jump from Boris for 5 min.
       4:20  Ada gave Cleo 85 for 82. Ada saved 40 min.
     """
-  expect_closing("buy ada\nsit\n", "\n{deals}\n", [340, 295, 330, 375], seed: 3)
+  output = play("buy ada\nsit\n", seed: 3)
+  expect_closing(output, "\n{deals}\n", heading_after_sale)
+  expect_totals(output, [340, 295, 330, 375])
 }
 
 test "the closing ledger leaves out a bid that you refused" with scenarios {
@@ -361,37 +303,32 @@ test "the closing ledger leaves out a bid that you refused" with scenarios {
       4:05  Boris bought the jump from you for 5 min.
       4:05  Ada bought the jump from you for 5 min.
     """
-  expect_closing(input, "\n{deals}\n", [355, 335, 370, 280])
+  output = play(input)
+  expect_closing(output, "\n{deals}\n", heading_after_sale)
+  expect_totals(output, [355, 335, 370, 280])
 }
 
 test "the help lists the ledger" with scenarios {
-  expect_lines("help\nquit\n", ["  ledger      list the swaps and sales so far"])
+  expect_lines(play("help\nquit\n"), ["  ledger      list the swaps and sales so far"])
 }
 
 // In game 59 the jump and the skip have changed no call by 4:55, so both have to change the last.
 test "the notes leave out a last call that would leave a step idle all day" with scenarios {
-  input = "{refusing_for(11)}notes\nbuy cleo\nsit\n"
-  expect_lines(
-    input,
-    expected: [
-      "4:55  Now serving 73. Nobody stirs.",
-      "Just 1 rule fits your step and the calls so far.",
-      "  jump  halve if it starts with 8",
-      "The next call: 41 (100%)",
-      "You already know Cleo's step.",
-    ],
-    seed: 59,
-  )
-
-  with_tool(() => {
-    output = run_command("--seed 59", input: input).stdout
-    expect output.contains(" 41 (60/60)")
-    expect_totals(output, [335, 305, 335, 365])
-  })
+  output = play("{refusing_for(11)}notes\nbuy cleo\nsit\n", seed: 59)
+  expect_lines(output, [
+    "4:55  Now serving 73. Nobody stirs.",
+    "Just 1 rule fits your step and the calls so far.",
+    "  jump  halve if it starts with 8",
+    "The next call: 41 (100%)",
+    "You already know Cleo's step.",
+  ])
+  expect output.contains(" 41 (60/60)")
+  expect_totals(output, [335, 305, 335, 365])
 }
 
 test "everyone goes by every step mattering, from the start of play" with scenarios {
-  expect_lines("notes\nsit\n", [
+  output = play("notes\nsit\n")
+  expect_lines(output, [
     "  4. skip  Skip multiples of ? (4 to 9).",
     "Every step changes at least one of the day's calls.",
     `Ada offers Boris 97 for 53. Boris: "No, thank you."`,
@@ -403,51 +340,40 @@ test "everyone goes by every step mattering, from the start of play" with scenar
     "  You    04 (82/85)  71 (80/80)  75 (82/82)  82 (85/84)  91 (76/82)",
   ])
 
-  with_tool(() => {
-    output = run_command("--seed 1", input: "notes\nsit\n").stdout
-    calls = output.lines().filter_map(line => line.cut_text("Now serving ").1?.first_bytes(2))
-    expect calls.join(" ") == "61 71 81 92 02 12 22 16 62 72 82 93"
-    expect_totals(output, [335, 365, 345, 295])
-  })
+  calls = output.lines().filter_map(line => line.cut_text("Now serving ").1?.first_bytes(2))
+  expect calls.join(" ") == "61 71 81 92 02 12 22 16 62 72 82 93"
+  expect_totals(output, [335, 365, 345, 295])
 }
 
 // Once 74 is called in game 90, the three rules left in Ada's notebook have the same calls to come.
 test "a visitor who knows all the remaining calls asks for no step" with scenarios {
-  with_tool(() => {
-    input = "\nno\n\n\nno\n\nno\nbuy ada\n\nsit\n"
-    output = run_command("--seed 90", input: input).stdout
-    expect output.contains("\n  4:20  You bought the jump from Ada for 5 min.\n")
-    expect not output.contains("for your step") and not output.contains(" pays ")
-    expect_totals(output, [340, 370, 295, 335])
-  })
+  input = "\nno\n\n\nno\n\nno\nbuy ada\n\nsit\n"
+  output = play(input, seed: 90)
+  expect output.contains("\n  4:20  You bought the jump from Ada for 5 min.\n")
+  expect not output.contains("for your step") and not output.contains(" pays ")
+  expect_totals(output, [340, 370, 295, 335])
 }
 
 test "after a sale, the closing table fits in 80 columns" with scenarios {
-  with_tool(() => {
-    lines = run_command("--seed 1", input: "buy ada\nsit\n").stdout.lines().map(line => "{line}")
-    expect lines.filter(line => line.size > 80) == []
-    expect lines.last_items(8).join("\n") == """
-                 total  saved by  paid for
-                  wait     swaps     steps  tickets (minutes)
-        Cleo   295 min    40 min     0 min  12 (30) 22 (35) 72 (50) 15 (90) 40 (90)
-        You    340 min     0 min     5 min  71 (10) 82 (55) 04 (90) 75 (90) 91 (90)
-        Boris  345 min   -10 min     0 min  81 (15) 93 (60) 55 (90) 57 (90) 68 (90)
-        Ada    360 min   -30 min    -5 min  61 (5)  17 (90) 41 (90) 53 (90) 97 (90)
+  lines = play("buy ada\nsit\n").lines().map(line => "{line}")
+  expect lines.filter(line => line.size > 80) == []
+  expect lines.last_items(8).join("\n") == """
+               total  saved by  paid for
+                wait     swaps     steps  tickets (minutes)
+      Cleo   295 min    40 min     0 min  12 (30) 22 (35) 72 (50) 15 (90) 40 (90)
+      You    340 min     0 min     5 min  71 (10) 82 (55) 04 (90) 75 (90) 91 (90)
+      Boris  345 min   -10 min     0 min  81 (15) 93 (60) 55 (90) 57 (90) 68 (90)
+      Ada    360 min   -30 min    -5 min  61 (5)  17 (90) 41 (90) 53 (90) 97 (90)
 
-      Cleo wins.
-      """
-  })
+    Cleo wins.
+    """
 }
 
 test "the last board fits in 80 columns" with scenarios {
-  expect_lines(
-    refusing_for(11),
-    expected: [
-      "  Board: 32 > 39 > 46 > 53 > 60 > 67 > 47 > 45 > 52 > 59 > 66  (2 calls left)",
-      "  Board: 32 > 39 > 46 > 53 > 60 > 67 > 47 > 45 > 52 > 59 > 66 > 73  (1 left)",
-    ],
-    seed: 59,
-  )
+  expect_lines(play(refusing_for(11), seed: 59), [
+    "  Board: 32 > 39 > 46 > 53 > 60 > 67 > 47 > 45 > 52 > 59 > 66  (2 calls left)",
+    "  Board: 32 > 39 > 46 > 53 > 60 > 67 > 47 > 45 > 52 > 59 > 66 > 73  (1 left)",
+  ])
 }
 
 test "each step that you buy has its own line, however short" with scenarios {
@@ -459,12 +385,12 @@ test "each step that you buy has its own line, however short" with scenarios {
       "If it ends in 6, reverse its digits."
     {your_move}
     """
-  expect_block("buy ada\nbuy boris\nquit\n", expected)
+  expect_block(play("buy ada\nbuy boris\nquit\n"), expected)
 }
 
 test "buy from ada buys her step, and she shops while her calls are open" with scenarios {
-  input = "BUY From Ada\n\nyes\nsit\n"
-  expect_lines(input, [
+  output = play("BUY From Ada\n\nyes\nsit\n")
+  expect_lines(output, [
     "You pay Ada 5 min. Ada whispers the add:",
     `  "Add 10."`,
     "4:05  Now serving 61. Ada goes up to the counter.",
@@ -472,33 +398,24 @@ test "buy from ada buys her step, and she shops while her calls are open" with s
     "Ada pays you 5 min for the jump.",
   ])
 
-  with_tool(() => {
-    output = run_command("--seed 1", input: input).stdout
-    expect output == run_command("--seed 1", input: "buy ada\n\nyes\nsit\n").stdout
-    expect_totals(output, [335, 335, 375, 295])
-  })
+  expect output == play("buy ada\n\nyes\nsit\n")
+  expect_totals(output, [335, 335, 375, 295])
 }
 
 test "any other line that begins with buy is told what to type, and costs nothing" with scenarios {
-  with_tool(() => {
-    input = "buy\nbuy from\nbuy from you\nbuy add\nbuy from ada boris\nsit\n"
-    output = run_command("--seed 1", input: input).stdout
-    hints = "{your_move}\nType buy ada, buy boris or buy cleo.\n".repeat(5)
-    expect output.contains("{hints}{your_move}\n")
-    expect output.replace(hints, "") == run_command("--seed 1", input: "sit\n").stdout
-    expect_totals(output, [335, 365, 345, 295])
-  })
+  input = "buy\nbuy from\nbuy from you\nbuy add\nbuy from ada boris\nsit\n"
+  output = play(input)
+  hints = "{your_move}\nType buy ada, buy boris or buy cleo.\n".repeat(5)
+  expect output.contains("{hints}{your_move}\n")
+  expect output.replace(hints, "") == play("sit\n")
+  expect_totals(output, [335, 365, 345, 295])
 }
 
 test "each line that the reply to a bad purchase suggests makes a purchase" with scenarios {
-  with_tool(() => {
-    output = run_command("--seed 1", input: "buy\nquit\n").stdout
-    reply = output.cut_text("{your_move}\n").1?.cut('\n').0 else panic("buy gets a reply")
-    choices = reply.trim_prefix("Type ").trim_suffix(".").replace(" or ", ",")
-    for line in choices.split(',') {
-      expect run_command("--seed 1", input: "{line}\nquit\n").stdout.contains("\nYou pay ")
-    }
-  })
+  output = play("buy\nquit\n")
+  reply = output.cut_text("{your_move}\n").1?.cut('\n').0 else panic("buy gets a reply")
+  choices = reply.trim_prefix("Type ").trim_suffix(".").replace(" or ", ",")
+  for line in choices.split(',') { expect play("{line}\nquit\n").contains("\nYou pay ") }
 }
 
 // Types ahead, so that any kind of line may meet either prompt. Half are swaps of dealt tickets.
@@ -534,33 +451,27 @@ fn with_purchases(input: Str, seed: Int) -> Text {
   mixed
 }
 
-fn play_for_referee(seed: Int, input: Str) {
-  with_tool(() => {
-    result = run_command("--seed={seed}", input: input)
-    expect result.exit_code == 0 and result.stderr == ""
-    referee.check_game(seed, input, result.stdout)
-  })
+fn expect_referee_agrees(input: Str, seed: Int) {
+  referee.check_game(seed, input, play(input, seed))
 }
 
 test "a referee agrees with every swap, call, total and winner" (seed: Int) with scenarios {
   set_time_limit(120s)
-  play_for_referee(seed, random_input(Deal(seed), seed))
+  expect_referee_agrees(random_input(Deal(seed), seed), seed)
 }
 
 test "a referee agrees with every sale, and with each visitor's shopping" (seed: Int)
     with scenarios {
   set_time_limit(120s)
-  play_for_referee(seed, with_purchases(random_input(Deal(seed), seed), seed))
+  expect_referee_agrees(with_purchases(random_input(Deal(seed), seed), seed), seed)
 }
 
 test "looking at the ledger at every prompt changes nothing else" (seed: Int) with scenarios {
   set_time_limit(120s)
   input = with_purchases(random_input(Deal(seed), seed), seed).replace("notes\n", "")
-  with_tool(() => {
-    plain = run_command("--seed={seed}", input: input).stdout
-    looking = run_command("--seed={seed}", input: input.replace("\n", "\nledger\n")).stdout
-    expect without_looks(looking) == without_looks(plain)
-  })
+  plain = play(input, seed)
+  looking = play(input.replace("\n", "\nledger\n"), seed)
+  expect without_looks(looking) == without_looks(plain)
 }
 
 // Leaves out each ledger that was asked for, and the prompt that it answered.
@@ -582,26 +493,24 @@ fn without_looks(output: Str) -> Text {
 // Late in the day, a visitor may have nothing left to buy, or no turn in which to buy it.
 test "a referee agrees with purchases before any call" with scenarios {
   set_time_limit(120s)
-  waiting = "no\nno\nno\nwait\n".repeat(each(0..12))
-  play_for_referee(each(1..=3), "{waiting}no\nno\nno\nbuy Cleo\nbuy Boris\nbuy Ada\nwait\nyes\n")
+  input = "{refusing_for(each(0..12))}buy Cleo\nbuy Boris\nbuy Ada\nwait\nyes\n"
+  expect_referee_agrees(input, seed: each(1..=3))
 }
 
 // Ties are commonest when you don't deal.
 test "a referee agrees with a day that you sit out" with scenarios {
-  play_for_referee(each(1..=20), "")
+  expect_referee_agrees("", seed: each(1..=20))
 }
 
 test "quitting at any point gives nothing away" with scenarios {
-  play_for_referee(1, "{"no\nwait\n".repeat(each(0..12))}quit\n")
+  expect_referee_agrees("{"no\nwait\n".repeat(each(0..12))}quit\n", seed: 1)
 }
 
 // Whoever has the number can play the game out elsewhere, and read its rule.
 test "the game's number is kept back until closing time" with scenarios {
-  with_tool(() => {
-    (day, closing) = run_command("--seed 878996").stdout.cut_text("The shutter comes down")
-    expect not day.contains("878996")
-    expect closing is some(text) and text.contains("878996")
-  })
+  (day, closing) = play("", seed: 878996).cut_text("The shutter comes down")
+  expect not day.contains("878996")
+  expect closing is some(text) and text.contains("878996")
 }
 
 test "a random game is the one that its number deals, and gives nothing away" with scenarios {
