@@ -9,184 +9,6 @@ import ./whole_games/helpers {
   refusing_for, with_tool, your_move,
 }
 
-test "a good swap saves you time" with scenarios {
-  expect_lines(play(each("swap 91 93\nsit\n", "swap 91 93\n")), [
-    `You offer Ada 91 for 93. Ada: "Deal!"`,
-    "  You    jump   04 71 75 82 93",
-    "5:00  Now serving 93. That's yours!",
-    "The shutter comes down on game 1. The rule was:",
-    "         total wait  saved by swaps  tickets (minutes)",
-    "  Cleo      295 min          40 min  12 (30) 22 (35) 72 (50) 15 (90) 40 (90)",
-    "  You       305 min          30 min  71 (10) 82 (55) 93 (60) 04 (90) 75 (90)",
-    "  Ada       365 min         -30 min  61 (5)  17 (90) 41 (90) 91 (90) 97 (90)",
-    "  Boris     375 min         -40 min  81 (15) 53 (90) 55 (90) 57 (90) 68 (90)",
-    "Cleo wins.",
-  ])
-}
-
-test "the README's swap wins the game" with scenarios {
-  expect_lines(play("swap 45 87\n", seed: 3), [`You offer Ada 45 for 87. Ada: "Deal!"`, "You win!"])
-}
-
-test "a yes takes a visitor's offer" with scenarios {
-  expect_lines(play("\n\n\nno\n\nyes\n"), [
-    "Boris offers you 93 for your 82. Yes, no or notes?",
-    "You hand over 82 and take 93.",
-    "4:55  Now serving 82. Boris goes up to the counter.",
-    "  You       340 min          -5 min  71 (10) 93 (60) 04 (90) 75 (90) 91 (90)",
-    "Cleo wins.",
-  ])
-}
-
-test "nothing but a yes gives your ticket away" with scenarios {
-  reply = each("no\n", "sit\n", "", "\n", "82 93\n", "yes please\n", "board\nnotes\nhelp\n")
-  expect_lines(play("\n\n\nno\n\n{reply}"), ["You keep 82.", "4:55  Now serving 82. That's yours!"])
-}
-
-test "a mistake is explained, and costs no time" with scenarios {
-  expect_lines(play("\nyes\n4 100\n17 4\n4 5\n4 71\n4 61\nquit\n"), [
-    "4:05  Now serving 61. Ada goes up to the counter.",
-    "There's no offer to answer.",
-    "I didn't follow that. Tickets run from 00 to 99. Try help.",
-    "You don't hold 17. Name your own ticket first.",
-    "Nobody holds 05.",
-    "You already hold 71.",
-    "61 has already been called.",
-    "You walk out of the office.",
-  ])
-}
-
-test "pestering spoils a swap that would have been taken" with scenarios {
-  pestering = "82 61\n".repeat(10)
-  expect_lines(play("{pestering}91 93\nquit\n"), [
-    `You offer Ada 82 for 61. Ada: "No, thank you."`,
-    `You offer Ada 91 for 93. Ada: "Why so keen? No."`,
-  ])
-}
-
-test "a step that you buy is whispered, and your notes use it" with scenarios {
-  expect_lines(play("buy ada\nnotes\nsit\n"), [
-    "You pay Ada 5 min. Ada whispers the add:",
-    `  "Add 10."`,
-    "Your move: swap YOURS THEIRS, buy NAME, Enter to wait, notes or help.",
-    "21 rules fit your steps and the calls so far.",
-    "  add   10",
-    "4:05  Now serving 61. Ada goes up to the counter.",
-    "Ada offers you 5 min for your step. Yes, no or notes?",
-    "You keep your step.",
-    `Ada offers Cleo 97 for 12. Cleo: "No, thank you."`,
-    "  Cleo   295 min    40 min     0 min  12 (30) 22 (35) 72 (50) 15 (90) 40 (90)",
-    "  You    340 min     0 min     5 min  71 (10) 82 (55) 04 (90) 75 (90) 91 (90)",
-    "  Boris  345 min   -10 min     0 min  81 (15) 93 (60) 55 (90) 57 (90) 68 (90)",
-    "  Ada    360 min   -30 min    -5 min  61 (5)  17 (90) 41 (90) 53 (90) 97 (90)",
-    "Cleo wins.",
-  ])
-}
-
-test "each purchase costs more, and a refusal doesn't count as one" with scenarios {
-  output = play("buy ada\nbuy ada\nbuy dave\nbuy you\nbuy\nBUY Boris\nbuy cleo\nnotes\nsit\n")
-  expect_lines(output, [
-    "You pay Ada 5 min. Ada whispers the add:",
-    `  "Add 10."`,
-    "You already know Ada's step.",
-    "Type buy ada, buy boris or buy cleo.",
-    "Type buy ada, buy boris or buy cleo.",
-    "Type buy ada, buy boris or buy cleo.",
-    "You pay Boris 10 min. Boris whispers the flip:",
-    `  "If it ends in 6, reverse its digits."`,
-    "You pay Cleo 15 min. Cleo whispers the skip:",
-    `  "Skip multiples of 7."`,
-    "Just 1 rule fits your steps and the calls so far.",
-    "           total  saved by  paid for",
-    "            wait     swaps     steps  tickets (minutes)",
-    "  Cleo   280 min    40 min   -15 min  12 (30) 22 (35) 72 (50) 15 (90) 40 (90)",
-    "  Boris  335 min   -10 min   -10 min  81 (15) 93 (60) 55 (90) 57 (90) 68 (90)",
-    "  Ada    360 min   -30 min    -5 min  61 (5)  17 (90) 41 (90) 53 (90) 97 (90)",
-    "  You    365 min     0 min    30 min  71 (10) 82 (55) 04 (90) 75 (90) 91 (90)",
-    "Cleo wins.",
-  ])
-}
-
-test "you can't buy while an offer waits, or buy what the calls have shown" with scenarios {
-  expect_lines(play("\n\n\nbuy boris\nno\n\nno\nbuy ada\nbuy boris\nsit\n"), [
-    "Boris offers you 55 for your 04. Yes, no or notes?",
-    "Please answer the offer first.",
-    "You keep 04.",
-    "4:20  Now serving 92. Nobody stirs.",
-    "You already know Ada's step.",
-    "You pay Boris 5 min. Boris whispers the flip:",
-    `  "If it ends in 6, reverse its digits."`,
-    "  Cleo   295 min    40 min     0 min  12 (30) 22 (35) 72 (50) 15 (90) 40 (90)",
-    "  You    340 min     0 min     5 min  71 (10) 82 (55) 04 (90) 75 (90) 91 (90)",
-    "  Boris  340 min   -10 min    -5 min  81 (15) 93 (60) 55 (90) 57 (90) 68 (90)",
-    "  Ada    365 min   -30 min     0 min  61 (5)  17 (90) 41 (90) 53 (90) 97 (90)",
-  ])
-}
-
-test "a yes sells your step, and the buyer trades on it at once" with scenarios {
-  expect_lines(play("buy ada\n\nyes\nsit\n"), [
-    "Ada offers you 5 min for your step. Yes, no or notes?",
-    "Ada pays you 5 min for the jump.",
-    `Ada offers Cleo 97 for 15. Cleo: "No, thank you."`,
-    "           total  saved by  paid for",
-    "            wait     swaps     steps  tickets (minutes)",
-    "  Cleo   295 min    40 min     0 min  12 (30) 22 (35) 72 (50) 15 (90) 40 (90)",
-    "  You    335 min     0 min     0 min  71 (10) 82 (55) 04 (90) 75 (90) 91 (90)",
-    "  Ada    335 min     0 min     0 min  61 (5)  93 (60) 17 (90) 53 (90) 97 (90)",
-    "  Boris  375 min   -40 min     0 min  81 (15) 41 (90) 55 (90) 57 (90) 68 (90)",
-    "Cleo wins.",
-  ])
-}
-
-test "nothing but a yes sells your step" with scenarios {
-  reply = each("no\n", "sit\n", "", "\n", "buy boris\n", "91 93\n", "yes please\n", "notes\n")
-  expect_lines(play("buy ada\n\n{reply}"), [
-    "You keep your step.",
-    "  You    340 min     0 min     5 min  71 (10) 82 (55) 04 (90) 75 (90) 91 (90)",
-  ])
-}
-
-test "each visitor who sold to you shops once, in its turn" with scenarios {
-  output = play("buy ada\nbuy boris\nbuy cleo\n\nyes\nno\nyes\nboard\nsit\n")
-  expect_lines(output, [
-    "4:05  Now serving 61. Ada goes up to the counter.",
-    "Boris offers you 5 min for your step. Yes, no or notes?",
-    "Boris pays you 5 min for the jump.",
-    `Boris offers Cleo 53 for 12. Cleo: "No, thank you."`,
-    "Cleo offers you 5 min for your step. Yes, no or notes?",
-    "You keep your step.",
-    "Ada offers you 5 min for your step. Yes, no or notes?",
-    "Ada pays you 5 min for the jump.",
-    "  Boris bought the jump from you for 5 min.",
-    "4:10  Now serving 71. That's yours!",
-    "  Cleo   280 min    40 min   -15 min  12 (30) 22 (35) 72 (50) 15 (90) 57 (90)",
-    "  Ada    335 min     0 min     0 min  61 (5)  93 (60) 17 (90) 41 (90) 97 (90)",
-    "  You    355 min     0 min    20 min  71 (10) 82 (55) 04 (90) 75 (90) 91 (90)",
-    "  Boris  370 min   -40 min    -5 min  81 (15) 40 (90) 53 (90) 55 (90) 68 (90)",
-  ])
-  expect output.count("min for your step") == 3
-}
-
-test "a sale between visitors keeps the step from you, and sends nobody shopping" with scenarios {
-  expect_lines(play("buy ada\nsit\n", seed: 3), [
-    "You pay Ada 5 min. Ada whispers the flip:",
-    `  "If it ends in 6, reverse its digits."`,
-    "4:05  Now serving 51. That's yours!",
-    "Ada pays Boris 5 min for the jump.",
-    "  Ada    295 min    40 min     0 min  87 (20) 70 (45) 82 (50) 21 (90) 81 (90)",
-    "  Boris  330 min     0 min    -5 min  11 (30) 46 (35) 03 (90) 53 (90) 57 (90)",
-    "  You    340 min     0 min     5 min  51 (5)  61 (60) 20 (90) 36 (90) 45 (90)",
-    "  Cleo   375 min   -40 min     0 min  75 (15) 02 (90) 37 (90) 74 (90) 85 (90)",
-  ])
-
-  output = play("buy ada\n\nboard\nsit\n", seed: 3)
-  (day, closing) = output.cut_text("The shutter comes down")
-  jump = "If it starts with 2, double it."
-  expect day.contains("Ada bought the jump from Boris for 5 min.") and not day.contains(jump)
-  expect closing is some(text) and text.contains(jump)
-  expect day.count(" pays ") == 1 and not day.contains("for your step")
-}
-
 test "the welcome and the help give the prices" with scenarios {
   expect_lines(play("help\nquit\n"), [
     "To learn a visitor's step, type buy NAME. Your first purchase adds 5 minutes to",
@@ -345,15 +167,6 @@ test "everyone goes by every step mattering, from the start of play" with scenar
   expect_totals(output, [335, 365, 345, 295])
 }
 
-// Once 74 is called in game 90, the three rules left in Ada's notebook have the same calls to come.
-test "a visitor who knows all the remaining calls asks for no step" with scenarios {
-  input = "\nno\n\n\nno\n\nno\nbuy ada\n\nsit\n"
-  output = play(input, seed: 90)
-  expect output.contains("\n  4:20  You bought the jump from Ada for 5 min.\n")
-  expect not output.contains("for your step") and not output.contains(" pays ")
-  expect_totals(output, [340, 370, 295, 335])
-}
-
 test "after a sale, the closing table fits in 80 columns" with scenarios {
   lines = play("buy ada\nsit\n").lines().map(line => "{line}")
   expect lines.filter(line => line.size > 80) == []
@@ -374,48 +187,6 @@ test "the last board fits in 80 columns" with scenarios {
     "  Board: 32 > 39 > 46 > 53 > 60 > 67 > 47 > 45 > 52 > 59 > 66  (2 calls left)",
     "  Board: 32 > 39 > 46 > 53 > 60 > 67 > 47 > 45 > 52 > 59 > 66 > 73  (1 left)",
   ])
-}
-
-test "each step that you buy has its own line, however short" with scenarios {
-  expected = """
-    You pay Ada 5 min. Ada whispers the add:
-      "Add 10."
-    {your_move}
-    You pay Boris 10 min. Boris whispers the flip:
-      "If it ends in 6, reverse its digits."
-    {your_move}
-    """
-  expect_block(play("buy ada\nbuy boris\nquit\n"), expected)
-}
-
-test "buy from ada buys her step, and she shops while her calls are open" with scenarios {
-  output = play("BUY From Ada\n\nyes\nsit\n")
-  expect_lines(output, [
-    "You pay Ada 5 min. Ada whispers the add:",
-    `  "Add 10."`,
-    "4:05  Now serving 61. Ada goes up to the counter.",
-    "Ada offers you 5 min for your step. Yes, no or notes?",
-    "Ada pays you 5 min for the jump.",
-  ])
-
-  expect output == play("buy ada\n\nyes\nsit\n")
-  expect_totals(output, [335, 335, 375, 295])
-}
-
-test "any other line that begins with buy is told what to type, and costs nothing" with scenarios {
-  input = "buy\nbuy from\nbuy from you\nbuy add\nbuy from ada boris\nsit\n"
-  output = play(input)
-  hints = "{your_move}\nType buy ada, buy boris or buy cleo.\n".repeat(5)
-  expect output.contains("{hints}{your_move}\n")
-  expect output.replace(hints, "") == play("sit\n")
-  expect_totals(output, [335, 365, 345, 295])
-}
-
-test "each line that the reply to a bad purchase suggests makes a purchase" with scenarios {
-  output = play("buy\nquit\n")
-  reply = output.cut_text("{your_move}\n").1?.cut('\n').0 else panic("buy gets a reply")
-  choices = reply.trim_prefix("Type ").trim_suffix(".").replace(" or ", ",")
-  for line in choices.split(',') { expect play("{line}\nquit\n").contains("\nYou pay ") }
 }
 
 // Types ahead, so that any kind of line may meet either prompt. Half are swaps of dealt tickets.

@@ -1,0 +1,58 @@
+// Offers for tickets: yours, and those that visitors make to you.
+import server/scenarios
+import ./helpers { expect_lines, play }
+
+test "a good swap saves you time" with scenarios {
+  expect_lines(play(each("swap 91 93\nsit\n", "swap 91 93\n")), [
+    `You offer Ada 91 for 93. Ada: "Deal!"`,
+    "  You    jump   04 71 75 82 93",
+    "5:00  Now serving 93. That's yours!",
+    "The shutter comes down on game 1. The rule was:",
+    "         total wait  saved by swaps  tickets (minutes)",
+    "  Cleo      295 min          40 min  12 (30) 22 (35) 72 (50) 15 (90) 40 (90)",
+    "  You       305 min          30 min  71 (10) 82 (55) 93 (60) 04 (90) 75 (90)",
+    "  Ada       365 min         -30 min  61 (5)  17 (90) 41 (90) 91 (90) 97 (90)",
+    "  Boris     375 min         -40 min  81 (15) 53 (90) 55 (90) 57 (90) 68 (90)",
+    "Cleo wins.",
+  ])
+}
+
+test "a mistake is explained, and costs no time" with scenarios {
+  expect_lines(play("\nyes\n4 100\n17 4\n4 5\n4 71\n4 61\nquit\n"), [
+    "4:05  Now serving 61. Ada goes up to the counter.",
+    "There's no offer to answer.",
+    "I didn't follow that. Tickets run from 00 to 99. Try help.",
+    "You don't hold 17. Name your own ticket first.",
+    "Nobody holds 05.",
+    "You already hold 71.",
+    "61 has already been called.",
+    "You walk out of the office.",
+  ])
+}
+
+test "pestering spoils a swap that would have been taken" with scenarios {
+  pestering = "82 61\n".repeat(10)
+  expect_lines(play("{pestering}91 93\nquit\n"), [
+    `You offer Ada 82 for 61. Ada: "No, thank you."`,
+    `You offer Ada 91 for 93. Ada: "Why so keen? No."`,
+  ])
+}
+
+test "a yes takes a visitor's offer" with scenarios {
+  expect_lines(play("\n\n\nno\n\nyes\n"), [
+    "Boris offers you 93 for your 82. Yes, no or notes?",
+    "You hand over 82 and take 93.",
+    "4:55  Now serving 82. Boris goes up to the counter.",
+    "  You       340 min          -5 min  71 (10) 93 (60) 04 (90) 75 (90) 91 (90)",
+    "Cleo wins.",
+  ])
+}
+
+test "nothing but a yes gives your ticket away" with scenarios {
+  reply = each("no\n", "sit\n", "", "\n", "82 93\n", "yes please\n", "board\nnotes\nhelp\n")
+  expect_lines(play("\n\n\nno\n\n{reply}"), ["You keep 82.", "4:55  Now serving 82. That's yours!"])
+}
+
+test "the README's swap wins the game" with scenarios {
+  expect_lines(play("swap 45 87\n", seed: 3), [`You offer Ada 45 for 87. Ada: "Deal!"`, "You win!"])
+}
