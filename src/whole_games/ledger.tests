@@ -1,0 +1,115 @@
+// The ledger, when you ask for it and at closing time.
+import server/scenarios
+import ./helpers {
+  expect_block, expect_closing, expect_totals, heading, heading_after_sale, play, refusing_for,
+  your_move,
+}
+
+test "an offer that's waiting isn't in the ledger, and is asked again" with scenarios {
+  expected = """
+    Ada offers you 17 for your 88. Yes, no or notes?
+    No deals yet.
+    Ada offers you 17 for your 88. Yes, no or notes?
+    You keep 88.
+    """
+  expect_block(play("ledger\nsit\n", seed: 6), expected)
+}
+
+test "it's still your move after the ledger" with scenarios {
+  expected = """
+    {your_move}
+    Deals:
+      4:00  You bought the flip from Cleo for 5 min.
+    {your_move}
+    You walk out of the office.
+    """
+  expect_block(play("no\nbuy cleo\nLEDGER\nquit\n", seed: 91), expected)
+}
+
+test "the ledger says who saved, once both tickets have been called" with scenarios {
+  input = "{refusing_for(8)}ledger\nsit\n"
+  deals = "Deals:\n  4:20  Boris gave Ada 27 for 29. Ada saved 10 min."
+  expect_block(play(input, seed: 58), "{your_move}\n{deals}\n{your_move}")
+}
+
+// Otherwise you'd learn at 4:00 that 93 is the last call, and that 41, 68 and 91 are hopeless.
+test "the ledger keeps back a saving that your notes don't settle" with scenarios {
+  expect_block(play("swap 91 93\nledger\nquit\n"), """
+    Deals:
+      4:00  Boris gave Ada 41 for 68. The saving isn't known yet.
+      4:00  Cleo gave Boris 40 for 72. The saving isn't known yet.
+      4:00  You gave Ada 91 for 93. The saving isn't known yet.
+    {your_move}
+    """)
+}
+
+test "the ledger gives a saving that your notes settle before any call" with scenarios {
+  expect_block(play("swap 91 93\nbuy ada\nbuy boris\nbuy cleo\nledger\nquit\n"), """
+    Deals:
+      4:00  Boris gave Ada 41 for 68. Neither saved any time.
+      4:00  Cleo gave Boris 40 for 72. Cleo saved 40 min.
+      4:00  You gave Ada 91 for 93. You saved 30 min.
+      4:00  You bought the add from Ada for 5 min.
+      4:00  You bought the flip from Boris for 10 min.
+      4:00  You bought the skip from Cleo for 15 min.
+    {your_move}
+    """)
+}
+
+test "a day with no deals has no ledger at closing time" with scenarios {
+  output = play("ledger\nsit\n", seed: 6)
+  expect_closing(output, "", heading)
+  expect_totals(output, [335, 335, 335, 335])
+}
+
+test "the ledger is printed at closing time, though you've already seen it" with scenarios {
+  input = "{refusing_for(8)}ledger\nsit\n"
+  deals = "\nDeals:\n  4:20  Boris gave Ada 27 for 29. Ada saved 10 min.\n"
+  output = play(input, seed: 58)
+  expect_closing(output, deals, heading)
+  expect_totals(output, [335, 325, 345, 335])
+}
+
+test "the closing ledger has every saving, even after your input ends" with scenarios {
+  deals = """
+    Deals:
+      4:00  Boris gave Ada 41 for 68. Neither saved any time.
+      4:00  Cleo gave Boris 40 for 72. Cleo saved 40 min.
+      4:00  You gave Ada 91 for 93. You saved 30 min.
+      4:10  Cleo gave Boris 57 for 40. Neither saved any time.
+    """
+  output = play("swap 91 93\n")
+  expect_closing(output, "\n{deals}\n", heading)
+  expect_totals(output, [305, 365, 375, 295])
+}
+
+test "the closing ledger has the deals between visitors" with scenarios {
+  deals = """
+    Deals:
+      4:00  Boris gave Cleo 74 for 03. Neither saved any time.
+      4:00  Cleo gave Boris 57 for 02. Neither saved any time.
+      4:00  You bought the flip from Ada for 5 min.
+      4:05  Ada bought the jump from Boris for 5 min.
+      4:20  Ada gave Cleo 85 for 82. Ada saved 40 min.
+    """
+  output = play("buy ada\nsit\n", seed: 3)
+  expect_closing(output, "\n{deals}\n", heading_after_sale)
+  expect_totals(output, [340, 295, 330, 375])
+}
+
+test "the closing ledger leaves out a bid that you refused" with scenarios {
+  input = "buy ada\nbuy boris\nbuy cleo\n\nyes\nno\nyes\nsit\n"
+  deals = """
+    Deals:
+      4:00  Boris gave Ada 41 for 68. Neither saved any time.
+      4:00  Cleo gave Boris 40 for 72. Cleo saved 40 min.
+      4:00  You bought the add from Ada for 5 min.
+      4:00  You bought the flip from Boris for 10 min.
+      4:00  You bought the skip from Cleo for 15 min.
+      4:05  Boris bought the jump from you for 5 min.
+      4:05  Ada bought the jump from you for 5 min.
+    """
+  output = play(input)
+  expect_closing(output, "\n{deals}\n", heading_after_sale)
+  expect_totals(output, [355, 335, 370, 280])
+}
