@@ -1,5 +1,7 @@
 // The ledger, when you ask for it and at closing time.
 import server/scenarios
+import ../deal { Deal }
+import ./generated { random_input, with_purchases }
 import ./helpers {
   expect_block, expect_closing, expect_totals, heading, heading_after_sale, play, refusing_for,
   your_move,
@@ -112,4 +114,28 @@ test "the closing ledger leaves out a bid that you refused" with scenarios {
   output = play(input)
   expect_closing(output, "\n{deals}\n", heading_after_sale)
   expect_totals(output, [355, 335, 370, 280])
+}
+
+test "looking at the ledger at every prompt changes nothing else" (seed: Int) with scenarios {
+  set_time_limit(120s)
+  input = with_purchases(random_input(Deal(seed), seed), seed).replace("notes\n", "")
+  plain = play(input, seed)
+  looking = play(input.replace("\n", "\nledger\n"), seed)
+  expect without_looks(looking) == without_looks(plain)
+}
+
+// Leaves out each ledger that was asked for, and the prompt that it answered.
+fn without_looks(output: Str) -> Text {
+  var kept = List<Text>(), is_in_ledger = false
+  for line in output.lines() {
+    if line is "Deals:" | "No deals yet." and kept.last() != "" {
+      _ = kept.pop()
+      is_in_ledger = true
+    } else if not (is_in_ledger and line.starts_with("  4:")) {
+      kept.push(line)
+      is_in_ledger = false
+    }
+  }
+
+  kept.join("\n")
 }
