@@ -31,6 +31,15 @@ test "after a sale, the closing table fits in 80 columns" with scenarios {
     """
 }
 
+test "a payment can make a tie, and equal totals keep the seats' order" with scenarios {
+  rows = play("buy ada\nsit\n", seed: 124).lines().last_items(6).map(line => "{line}")
+  expect rows[0].starts_with("  Ada    330 min     0 min    -5 min  ")
+  expect rows[1].starts_with("  Boris  330 min     5 min     0 min  ")
+  expect rows[2].starts_with("  You    340 min ")
+  expect rows[3].starts_with("  Cleo   340 min ")
+  expect rows[5] == "Ada and Boris tie for the shortest wait."
+}
+
 test "all four can share the win" with scenarios {
   expect_lines(play("sit\n", seed: 6), ["You, Ada, Boris and Cleo tie for the shortest wait."])
 }

@@ -17,6 +17,19 @@ test "an offer that's waiting isn't in the ledger, and is asked again" with scen
   expect_block(play("ledger\nsit\n", seed: 6), expected)
 }
 
+test "you can look at the ledger, and quit, while a bid waits" with scenarios {
+  ending = """
+    Ada offers you 5 min for your step. Yes, no or notes?
+    Deals:
+      4:00  Boris gave Ada 41 for 68. Neither saved any time.
+      4:00  Cleo gave Boris 40 for 72. The saving isn't known yet.
+      4:00  You bought the add from Ada for 5 min.
+    Ada offers you 5 min for your step. Yes, no or notes?
+    You walk out of the office.
+    """
+  expect play("buy ada\n\nledger\nquit\n").ends_with("\n{ending}\n")
+}
+
 test "it's still your move after the ledger" with scenarios {
   expected = """
     {your_move}
@@ -83,6 +96,21 @@ test "the closing ledger has every saving, even after your input ends" with scen
   output = play("swap 91 93\n")
   expect_closing(output, "\n{deals}\n", heading)
   expect_totals(output, [305, 365, 375, 295])
+}
+
+test "the closing ledger follows a ticket that changes hands twice" with scenarios {
+  deals = """
+    Deals:
+      4:00  Boris gave Ada 41 for 68. Neither saved any time.
+      4:00  Cleo gave Boris 40 for 72. Cleo saved 40 min.
+      4:00  You gave Ada 91 for 93. You saved 30 min.
+      4:10  Cleo gave Boris 57 for 40. Neither saved any time.
+      4:15  Ada gave you 41 for 93. Ada saved 30 min.
+    """
+  output = play("swap 91 93\n\n\nno\n\nyes\nsit\n")
+  expect_closing(output, "\n{deals}\n", heading)
+  expect_totals(output, [335, 335, 375, 295])
+  expect output.contains("\n  You       335 min           0 min  ")
 }
 
 test "the closing ledger has the deals between visitors" with scenarios {

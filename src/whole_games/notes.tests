@@ -34,3 +34,11 @@ test "the notes leave out a last call that would leave a step idle all day" with
   expect output.contains(" 41 (60/60)")
   expect_totals(output, [335, 305, 335, 365])
 }
+
+// Two rules call 88 and two call 89, and the lower number is listed.
+test "a call that's possible may be listed at 0%" with scenarios {
+  expect_lines(play("no\nno\n\nnotes\nquit\n", seed: 26), [
+    "316 rules fit your step and the calls so far.",
+    "The next call: 49 (82%), 94 (14%), 47 (1%), 88 (0%), or another",
+  ])
+}

@@ -1,6 +1,6 @@
 // What a visitor does after selling to you: it tries to buy a step too.
 import server/scenarios
-import ./helpers { expect_lines, expect_totals, play }
+import ./helpers { expect_lines, expect_totals, heading_after_sale, play, refusing_for }
 
 test "a yes sells your step, and the buyer trades on it at once" with scenarios {
   expect_lines(play("buy ada\n\nyes\nsit\n"), [
@@ -73,4 +73,18 @@ test "a visitor who knows all the remaining calls asks for no step" with scenari
   expect output.contains("\n  4:20  You bought the jump from Ada for 5 min.\n")
   expect not output.contains("for your step") and not output.contains(" pays ")
   expect_totals(output, [340, 370, 295, 335])
+}
+
+test "a visitor who sells to you on the last move never shops" with scenarios {
+  output = play("{refusing_for(11)}buy ada\n\n", seed: 58)
+  expect_lines(output, [
+    "4:55  Now serving 18. Cleo goes up to the counter.",
+    "You pay Ada 5 min. Ada whispers the jump:",
+    `  "If it starts with 3, halve it."`,
+  ])
+  expect not output.contains("for your step") and not output.contains(" pays ")
+  expect output.contains(
+    "\n  4:55  You bought the jump from Ada for 5 min.\n\n{heading_after_sale}"
+  )
+  expect_totals(output, [340, 320, 345, 335])
 }

@@ -1,6 +1,6 @@
 // Offers for tickets: yours, and those that visitors make to you.
 import server/scenarios
-import ./helpers { expect_lines, play }
+import ./helpers { expect_lines, expect_totals, play }
 
 test "a good swap saves you time" with scenarios {
   expect_lines(play(each("swap 91 93\nsit\n", "swap 91 93\n")), [
@@ -36,6 +36,17 @@ test "pestering spoils a swap that would have been taken" with scenarios {
     `You offer Ada 82 for 61. Ada: "No, thank you."`,
     `You offer Ada 91 for 93. Ada: "Why so keen? No."`,
   ])
+}
+
+test "a call clears pestering" with scenarios {
+  output = play("{"82 61\n".repeat(10)}91 93\n\n91 93\nsit\n")
+  expect_lines(output, [
+    `You offer Ada 91 for 93. Ada: "Why so keen? No."`,
+    "4:05  Now serving 61. Ada goes up to the counter.",
+    `You offer Ada 91 for 93. Ada: "Deal!"`,
+    "4:10  Now serving 71. That's yours!",
+  ])
+  expect_totals(output, [305, 365, 375, 295])
 }
 
 test "a yes takes a visitor's offer" with scenarios {
