@@ -30,14 +30,15 @@ pub fn after_each_step(rule: Rule, shown: [Number], without: Slot? = none) -> [I
   }
 }
 
-// Says whether each step, if it were left out of just one of the day's calls, could change that
-// call.
+// Says whether this step, if it were left out of just one of these calls, could change that call.
+pub fn needs_step(rule: Rule, slot: Slot, shown: [Number]) -> Bool {
+  List
+    .filled_by(shown.size - 1, at => at + 1)
+    .any(call => next(rule, shown[..call], without: slot) != shown[call])
+}
+
 pub fn needs_every_step(rule: Rule, day: [Number]) -> Bool {
-  Slot.all.all(slot => {
-    List
-      .filled_by(12, at => at + 1)
-      .any(call => next(rule, day[..call], without: slot) != day[call])
-  })
+  Slot.all.all(slot => needs_step(rule, slot, day))
 }
 
 fn number_of(digits: [Char]) -> Int {

@@ -14,21 +14,13 @@ test "everyone starts with five tickets, two to be called, and the same total" (
   }
 }
 
-// Counts the steps that one of the first calls couldn't do without.
-fn steps_needed(deal: Deal, calls: Size) -> Int {
-  day = deal.rule.finish_day([deal.yesterday])
-  positions = List.filled_by(calls, at => at + 1)
-  Slot.all.count(slot => positions.any(call => {
-    by_hand.next(deal.rule, day[..call], without: slot) != day[call]
-  }))
-}
-
 // A bad day may be one in some hundreds, so this tries a run of seeds.
 test "every step changes a call, and two of them none in the day's first half" (seed: Int) {
   for offset in 0..50 {
     deal = Deal(seed +% offset)
-    expect steps_needed(deal, 12) == 4
-    expect steps_needed(deal, 6) <= 2
+    day = deal.rule.finish_day([deal.yesterday])
+    expect by_hand.needs_every_step(deal.rule, day)
+    expect Slot.all.count(slot => by_hand.needs_step(deal.rule, slot, day[..=6])) <= 2
   }
 }
 
@@ -39,14 +31,6 @@ test "each player is told a different step" (seed: Int) {
 test "a seed always gives the same deal, and seeds differ" {
   expect Deal(1) == Deal(1)
   expect Set.of(List.filled_by(20, seed => Deal(seed).rule)).size == 20
-}
-
-test "a step counts as used once it has changed a call" {
-  rule = Rule { stride: 7, ending: 3, tens: 6, scale: :halve, divisor: 5 }
-  expect Set.of(rule.slots_used([11, 18])) == Set.of([Slot.add])
-  expect Set.of(rule.slots_used([16, 32])) == Set.of([Slot.add, :flip])
-  expect Set.of(rule.slots_used([26, 33])) == Set.of([Slot.add])  // 33 is its own reverse.
-  expect Set.of(rule.slots_used([54, 31])) == Set.of([Slot.add, :jump, :skip])
 }
 
 test "a day isn't lively if someone's step changes no call" {

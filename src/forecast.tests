@@ -1,6 +1,5 @@
-import ./rule { Rule, Slot }
-
-const sample = Rule { stride: 7, ending: 3, tens: 6, scale: :halve, divisor: 5 }
+import ./rule { Slot }
+import ./samples { sample }
 
 fn knowing(slots: [Slot]) -> Notebook {
   var notebook = Notebook()

@@ -1,16 +1,10 @@
 import ./by_hand
 import ./deal { Deal }
 import ./rule { History, all_rules }
-
-// In game 1 you know the jump. The calls are 61 71 81 92 02 12 22 16 62 72 82 93.
-fn page_after(calls: Int) -> Text {
-  var game = Game(Deal(1))
-  for _ in 0..calls { _ = game.call() }
-  page(game)
-}
+import ./samples { after_calls }
 
 test "at first the notes know just your step" {
-  expect page_after(0).starts_with("""
+  expect page(after_calls(0)).starts_with("""
     181 rules fit your step and the calls so far.
       add   6, 7, 8, 9, 10, 11, 12, 13 or 14
       flip  if it ends in 0, 1, 2, 3, 4, 5, 6, 7, 8 or 9
@@ -22,7 +16,7 @@ test "at first the notes know just your step" {
 
 test "four calls leave only the flip open" {
   // 92 and 10 make 02, which one of the four flips would reverse.
-  expect page_after(4).starts_with("""
+  expect page(after_calls(4)).starts_with("""
     4 rules fit your step and the calls so far.
       add   10
       flip  if it ends in 2, 6, 8 or 9
@@ -33,8 +27,8 @@ test "four calls leave only the flip open" {
 }
 
 test "once every step has shown itself, the waits are exact" {
-  expect page_after(9).starts_with("Just 1 rule fits")
-  expect page_after(9).ends_with("""
+  expect page(after_calls(9)).starts_with("Just 1 rule fits")
+  expect page(after_calls(9)).ends_with("""
       You    04 (90/90)  75 (90/90)  82 (55/55)  91 (90/90)
       Ada    17 (90/90)  68 (90/90)  93 (60/60)  97 (90/90)
       Boris  41 (90/90)  53 (90/90)  55 (90/90)  72 (50/50)
@@ -54,8 +48,7 @@ type CallsMade = Int where 0 <= it <= 11
 // Plays out every rule, and works the figures out from the days that began as this one did.
 test "the figures agree with a count of the rules" (seed: Int, calls: CallsMade) {
   deal = Deal(seed)
-  var game = Game(deal)
-  for _ in 0..calls { _ = game.call() }
+  game = after_calls(calls, seed)
 
   var yours = List<History>(), common = List<History>()
   for rule in all_rules() {

@@ -1,6 +1,5 @@
 import ./by_hand
-
-const sample = Rule { stride: 7, ending: 3, tens: 6, scale: :halve, divisor: 5 }
+import ./samples { sample }
 
 test "each step does what its description says" {
   expect Slot.all.map(slot => sample.step(slot).describe()) == [
@@ -25,6 +24,13 @@ test "each step works on what the one before it left" {
 
 test "skipping passes shown numbers too, and goes round after 99" {
   expect sample.next([99, 1, 92]) == 2
+}
+
+test "a step counts as used once it has changed a call" {
+  expect Set.of(sample.slots_used([11, 18])) == Set.of([Slot.add])
+  expect Set.of(sample.slots_used([16, 32])) == Set.of([Slot.add, :flip])
+  expect Set.of(sample.slots_used([26, 33])) == Set.of([Slot.add])  // 33 is its own reverse.
+  expect Set.of(sample.slots_used([54, 31])) == Set.of([Slot.add, :jump, :skip])
 }
 
 test "a whole day matches the steps done by hand" (rule: Rule, yesterday: Number) {

@@ -1,12 +1,6 @@
 import random
 import ./deal { Deal }
-
-// In game 1 the calls are 61 71 81 92 02 12 22 16 62 72 82 93.
-fn after_calls(count: Int) -> Game {
-  var game = Game(Deal(1))
-  for _ in 0..count { _ = game.call() }
-  game
-}
+import ./samples { after_calls }
 
 test "a call says who is served" {
   expect call(after_calls(1)) == "\n4:05  Now serving 61. Ada goes up to the counter."

@@ -1,6 +1,4 @@
-import ./rule { Rule }
-
-const sample = Rule { stride: 7, ending: 3, tens: 6, scale: :halve, divisor: 5 }
+import ./samples { sample }
 
 // Only the last call is left, and all but the skip is known. Adding 7 to 11 makes it 18, unless the
 // clerk skips multiples of 6 or of 9, and calls 19. You and Cleo know that it's 18.
