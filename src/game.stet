@@ -1,6 +1,5 @@
 // One hour in the office: the clerk, the tickets, and what each player knows.
 import ./clerk { Clerk }
-import ./deal { Deal }
 import ./forecast { Forecast }
 import ./ledger { Entry, Trade, leads_to, sales_in }
 import ./notebook {
@@ -9,6 +8,7 @@ import ./notebook {
 }
 import ./rule { Number, Rule, Slot, Step, all_rules }
 import ./sales { Sale, purchases, visitors_price, your_prices }
+import ./setup { Setup }
 import ./tickets {
   Holders, Offer, Seat, Tickets, can_offer, is_about, is_between_owners, is_swapped,
 }
@@ -145,35 +145,35 @@ pub type AlreadyKnown {}
 
 pub type Shopping = nothing | asked_you(Sale) | bought(Sale)
 
-pub fn Game.new(deal: Deal) -> Game {
-  require deal.rule.needs_every_step(deal.yesterday)
-  claim result.clerk.secret() == deal.rule and result.tickets.holders == deal.holders
-  claim result.clerk.shown == [deal.yesterday] and result.slots == deal.slots
+pub fn Game.new(setup: Setup) -> Game {
+  require setup.rule.needs_every_step(setup.yesterday)
+  claim result.clerk.secret() == setup.rule and result.tickets.holders == setup.holders
+  claim result.clerk.shown == [setup.yesterday] and result.slots == setup.slots
   claim result.tickets.pending is none and result.heard.is_empty()
   claim result.sales.is_empty() and result.bid is none and result.will_shop == [false; 4]
-  claim result.ledger.is_empty() and result.dealt == deal.holders
+  claim result.ledger.is_empty() and result.dealt == setup.holders
 
-  bystander = Notebook().starting_from(deal.yesterday)
-  proof filter_all(bystander.candidates, rule => explains(rule, [deal.yesterday]))
+  bystander = Notebook().starting_from(setup.yesterday)
+  proof filter_all(bystander.candidates, rule => explains(rule, [setup.yesterday]))
   prove every seat: Seat {
-    slot = deal.slots[Int(seat)]
-    bystander.knowing(slot, deal.rule.step(slot)).candidates
-      == having(bystander.candidates, known_slots(seat, deal.slots, []), deal.rule)
+    slot = setup.slots[Int(seat)]
+    bystander.knowing(slot, setup.rule.step(slot)).candidates
+      == having(bystander.candidates, known_slots(seat, setup.slots, []), setup.rule)
   } by {
     filter_same(
       bystander.candidates,
-      rule => rule.step(deal.slots[Int(seat)]) == deal.rule.step(deal.slots[Int(seat)]),
-      rule => agree(rule, deal.rule, known_slots(seat, deal.slots, [])),
+      rule => rule.step(setup.slots[Int(seat)]) == setup.rule.step(setup.slots[Int(seat)]),
+      rule => agree(rule, setup.rule, known_slots(seat, setup.slots, [])),
     )
   }
 
   Game {
-    clerk: Clerk(deal.rule, deal.yesterday),
-    tickets: Tickets(deal.holders),
-    dealt: proof_only(deal.holders),
-    slots: deal.slots,
-    your_step: deal.rule.step(deal.slots[Int(Seat.you)]),
-    notebooks: deal.slots.map(slot => bystander.knowing(slot, deal.rule.step(slot))),
+    clerk: Clerk(setup.rule, setup.yesterday),
+    tickets: Tickets(setup.holders),
+    dealt: proof_only(setup.holders),
+    slots: setup.slots,
+    your_step: setup.rule.step(setup.slots[Int(Seat.you)]),
+    notebooks: setup.slots.map(slot => bystander.knowing(slot, setup.rule.step(slot))),
     bystander,
   }
 }

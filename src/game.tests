@@ -4,9 +4,9 @@ import ./by_hand
 // Plays a whole game in which you make and answer offers at random, and follows the tickets with a
 // plain map that changes only when both owners were heard to agree.
 test "tickets move only by consent, and the true rule is never lost" (seed: Int) {
-  deal = Deal(seed)
-  var game = Game(deal), rng = random.new(seed), holders = Map<Int, Seat>()
-  for number, held_by in deal.holders {
+  setup = Setup(seed)
+  var game = Game(setup), rng = random.new(seed), holders = Map<Int, Seat>()
+  for number, held_by in setup.holders {
     if held_by is some(seat) { holders[number] = seat }
   }
 
@@ -37,10 +37,10 @@ test "tickets move only by consent, and the true rule is never lost" (seed: Int)
     }
 
     _ = game.call()
-    expect game.notebooks.all(notebook => notebook.candidates.has(deal.rule))
+    expect game.notebooks.all(notebook => notebook.candidates.has(setup.rule))
   }
 
-  expect game.clerk.shown == deal.rule.finish_day([deal.yesterday])
+  expect game.clerk.shown == setup.rule.finish_day([setup.yesterday])
   expect Seat.all.all(seat => game.tickets.hand(seat).size == 5)
 }
 
@@ -57,7 +57,7 @@ fn follow(offer: Offer, is_agreed: Bool, edit holders: Map<Int, Seat>, game: Gam
 
 // Keeps its own list of the pairs that have come up, so it doesn't trust the game's record.
 test "a visitor never asks about the same two tickets twice in a game" {
-  var game = Game(Deal(each(1..=4))), pairs = List<(Number, Number)>()
+  var game = Game(Setup(each(1..=4))), pairs = List<(Number, Number)>()
   while not game.clerk.is_closed() {
     for seat in game.turn_order() {
       turn = game.visitor_turn(seat)
@@ -78,9 +78,9 @@ test "a visitor never asks about the same two tickets twice in a game" {
 // Makes each choice again from outside the game, with nothing but the steps that a player was told
 // or bought, and the offers that were made aloud.
 test "every offer and answer in a game follows from the steps that the visitor knows" {
-  deal = Deal(each(1..=4))
-  var game = Game(deal), heard = List<Heard>(), sales = List<Sale>()
-  var bystander = Notebook().starting_from(deal.yesterday)
+  setup = Setup(each(1..=4))
+  var game = Game(setup), heard = List<Heard>(), sales = List<Sale>()
+  var bystander = Notebook().starting_from(setup.yesterday)
   if each(false, true) {
     for seller in [Seat.ada, :boris, :cleo] { sales.push(game.buy(seller).sale) }
   }
@@ -95,12 +95,12 @@ test "every offer and answer in a game follows from the steps that the visitor k
         if shopping is :asked_you(sale) | :bought(sale) { sales.push(sale) }
       }
 
-      var notebooks = deal.slots.map(slot => bystander.knowing(slot, deal.rule.step(slot)))
+      var notebooks = setup.slots.map(slot => bystander.knowing(slot, setup.rule.step(slot)))
       for Sale { buyer, slot, .. } in sales {
-        notebooks[Int(buyer)] = notebooks[Int(buyer)].knowing(slot, deal.rule.step(slot))
+        notebooks[Int(buyer)] = notebooks[Int(buyer)].knowing(slot, setup.rule.step(slot))
       }
 
-      room = Room { shown, holders: game.tickets.holders, heard, slots: deal.slots, bystander }
+      room = Room { shown, holders: game.tickets.holders, heard, slots: setup.slots, bystander }
 
       // You make the offer that a visitor in your place would.
       wish = visitor.choose_offer(seat, notebooks[Int(seat)], room)
@@ -135,18 +135,18 @@ test "a visitor's opening offer doesn't depend on the steps that it wasn't told"
   pick: Size,
   seat: Seat,
 ) {
-  deal = Deal { ..Deal(1), slots: [:add, :flip, :jump, :skip] }
-  slot = deal.slots[Int(seat)]
+  setup = Setup { ..Setup(1), slots: [:add, :flip, :jump, :skip] }
+  slot = setup.slots[Int(seat)]
   others = all_rules().filter(rule => {
-    rule.step(slot) == deal.rule.step(slot) and rule.needs_every_step(deal.yesterday)
+    rule.step(slot) == setup.rule.step(slot) and rule.needs_every_step(setup.yesterday)
   })
 
   rule = others[pick % others.size]
-  expect Game(Deal { ..deal, rule }).wish_of(seat) == Game(deal).wish_of(seat)
+  expect Game(Setup { ..setup, rule }).wish_of(seat) == Game(setup).wish_of(seat)
 }
 
 test "each visitor has one turn before each call, and they take turns at going first" {
-  var game = Game(Deal(1))
+  var game = Game(Setup(1))
   for call in 0..12 {
     expect game.turn_order().sorted_by(seat => Int(seat)) == [:ada, :boris, :cleo]
     expect game.turn_order()[0] == Seat.all[1 + call % 3]
@@ -158,18 +158,18 @@ test "all day, each notebook has just the rules that fit and whose steps all cha
   seed: Int,
 ) {
   set_time_limit(120s)
-  deal = Deal(seed)
-  var game = Game(deal)
+  setup = Setup(seed)
+  var game = Game(setup)
   var fitting = all_rules().filter(rule => {
-    by_hand.needs_every_step(rule, rule.finish_day([deal.yesterday]))
+    by_hand.needs_every_step(rule, rule.finish_day([setup.yesterday]))
   })
 
   loop {
     expect game.bystander.candidates.size == fitting.size
-    expect game.bystander.candidates == fitting and fitting.has(deal.rule)
-    for at, slot in deal.slots {
+    expect game.bystander.candidates == fitting and fitting.has(setup.rule)
+    for at, slot in setup.slots {
       expect game.notebooks[at].candidates
-        == fitting.filter(rule => rule.step(slot) == deal.rule.step(slot))
+        == fitting.filter(rule => rule.step(slot) == setup.rule.step(slot))
     }
 
     if game.clerk.is_closed() { break }
@@ -180,21 +180,21 @@ test "all day, each notebook has just the rules that fit and whose steps all cha
 }
 
 test "a purchase tells you the true step, and changes no other notebook" (seed: Int) {
-  deal = Deal(seed)
+  setup = Setup(seed)
   seller = each(Seat.ada, :boris, :cleo)
-  slot = deal.slots[Int(seller)]
-  var game = Game(deal), notebooks = copy game.notebooks
+  slot = setup.slots[Int(seller)]
+  var game = Game(setup), notebooks = copy game.notebooks
   sale = Sale { buyer: :you, seller, slot, price: 5 }
-  expect game.buy(seller) == Purchase { sale, step: deal.rule.step(slot) }
+  expect game.buy(seller) == Purchase { sale, step: setup.rule.step(slot) }
   expect game.buy(seller) fails AlreadyKnown {}
 
-  notebooks[0] = notebooks[0].knowing(slot, deal.rule.step(slot))
-  expect game.notebooks == notebooks and game.bystander == Notebook().starting_from(deal.yesterday)
+  notebooks[0] = notebooks[0].knowing(slot, setup.rule.step(slot))
+  expect game.notebooks == notebooks and game.bystander == Notebook().starting_from(setup.yesterday)
   expect game.sales == [sale]
 }
 
 test "a refused bid changes nothing, and isn't made again" {
-  var game = Game(Deal(1))
+  var game = Game(Setup(1))
   expect game.shop(:ada) == :nothing
 
   sale = game.buy(:ada).sale
@@ -208,7 +208,7 @@ test "a refused bid changes nothing, and isn't made again" {
 }
 
 test "the ledger has the deals in order, but no offer that was refused or is waiting" {
-  var game = Game(Deal(1))
+  var game = Game(Setup(1))
   swap = game.offer(91, 93).offer
   expect game.offer(82, 61).verdict == :not_interested
   purchase = game.buy(:ada).sale
@@ -229,7 +229,7 @@ test "the ledger has the deals in order, but no offer that was refused or is wai
 }
 
 test "a visitor's offer to you goes into the ledger only on your yes" {
-  var game = Game(Deal(6))
+  var game = Game(Setup(6))
   :asked_you(offer) = game.visitor_turn(:ada) else panic("Ada offers 17 for your 88")
   expect game.ledger.is_empty()
 

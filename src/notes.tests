@@ -1,7 +1,7 @@
 import ./by_hand
-import ./deal { Deal }
 import ./rule { History, all_rules }
 import ./samples { after_calls }
+import ./setup { Setup }
 
 test "at first the notes know just your step" {
   expect page(after_calls(0)).starts_with("""
@@ -47,15 +47,15 @@ type CallsMade = Int where 0 <= it <= 11
 
 // Plays out every rule, and works the figures out from the days that began as this one did.
 test "the figures agree with a count of the rules" (seed: Int, calls: CallsMade) {
-  deal = Deal(seed)
+  setup = Setup(seed)
   game = after_calls(calls, seed)
 
   var yours = List<History>(), common = List<History>()
   for rule in all_rules() {
-    day = rule.finish_day([deal.yesterday])
+    day = rule.finish_day([setup.yesterday])
     if day[..=calls] != game.clerk.shown or not by_hand.needs_every_step(rule, day) { continue }
     common.push(day)
-    if rule.step(deal.slots[0]) == game.your_step { yours.push(day) }
+    if rule.step(setup.slots[0]) == game.your_step { yours.push(day) }
   }
 
   lines = page(game).lines().map(line => line.words().list().join(" "))

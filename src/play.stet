@@ -1,10 +1,10 @@
 // Runs a game at the terminal, a line at a time.
 import io
 import ./command { Command }
-import ./deal { Deal }
 import ./game { Game }
 import ./notes
 import ./screen
+import ./setup { Setup }
 import ./talk
 import ./tickets { Seat }
 
@@ -26,17 +26,17 @@ pub fn play(seed: Int) {
   // The day ends with the rule that it began with, and that's the rule that is revealed.
   claim before screen.closing(ended, rule, dealt, _) {
     ended.clerk.is_closed()
-      and last Deal.new returned first
+      and last Setup.new returned first
       and rule == first.rule
       and ended.clerk.secret() == rule
       and dealt == first.holders
       and dealt == ended.dealt
   }
 
-  claim Deal.new.calls.size <= 1 and Game.new.calls.size <= 1
+  claim Setup.new.calls.size <= 1 and Game.new.calls.size <= 1
 
-  deal = Deal(seed)
-  var game = Game(deal), player = Player { input: io.stdin() }
+  setup = Setup(seed)
+  var game = Game(setup), player = Player { input: io.stdin() }
   Console.print(screen.welcome(game))
   while not game.clerk.is_closed() {
     player.look_at(game)
@@ -50,7 +50,7 @@ pub fn play(seed: Int) {
   }
 
   rule = game.clerk.revealed_rule() else panic("the office has closed")
-  Console.print(screen.closing(game, rule, deal.holders, seed))
+  Console.print(screen.closing(game, rule, setup.holders, seed))
 }
 
 fn visitors_make_offers(edit game: Game, edit player: Player) {

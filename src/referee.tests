@@ -1,9 +1,8 @@
-// A referee for whole games at the terminal. It's given the deal and what you typed, and follows
+// A referee for whole games at the terminal. It's given the setup and what you typed, and follows
 // the game by reading what was printed. Until the last call it accounts for every line, so an extra
 // word that gave a step away would fail.
 import ./by_hand
 import ./command
-import ./deal { Deal }
 import ./game { Game }
 import ./ledger { Entry }
 import ./notebook { Notebook }
@@ -11,12 +10,13 @@ import ./notes
 import ./rule { Number, Slot }
 import ./sales { Sale }
 import ./screen
+import ./setup { Setup }
 import ./tickets { Holders, Offer, Seat }
 
 const names: List<Text> = ["You", "Ada", "Boris", "Cleo"]
 
 type Referee {
-  deal: Deal,
+  setup: Setup,
   unread: List<Text>,   // What's left of the output, last line first.
   untyped: List<Text>,  // What's left of your input, last line first.
   is_sitting: Bool = false,
@@ -35,14 +35,14 @@ type Referee {
 pub fn check_game(seed: Int, input: Str, output: Str) {
   expect output.lines().filter(line => line.char_count() > 80) == []
 
-  deal = Deal(seed)
-  bystander = Notebook().starting_from(deal.yesterday)
+  setup = Setup(seed)
+  bystander = Notebook().starting_from(setup.yesterday)
   var referee = Referee {
-    deal,
+    setup,
     unread: stack(output),
     untyped: stack(input),
-    holders: deal.holders,
-    notebooks: deal.slots.map(slot => bystander.knowing(slot, deal.rule.step(slot))),
+    holders: setup.holders,
+    notebooks: setup.slots.map(slot => bystander.knowing(slot, setup.rule.step(slot))),
   }
 
   referee.expect_text(screen.welcome(referee.stand_in()))
@@ -61,7 +61,7 @@ fn Referee.expect_text(edit self, text: Str) {
 // A game that's the same as far as you know, but has the first rule in your notebook as its secret.
 // It has to show you just what the real one does, apart from any sales that it's not given.
 fn Referee.stand_in(self, purchases: [Sale] = []) -> Game {
-  var game = Game(Deal { ..@deal, rule: @notebooks[0].candidates[0], holders: @holders })
+  var game = Game(Setup { ..@setup, rule: @notebooks[0].candidates[0], holders: @holders })
   for sale in purchases { expect game.buy(sale.seller).sale == sale }
   for called in @calls { expect game.call() == called }
   game
@@ -72,7 +72,7 @@ fn Referee.your_purchases(self) -> List<Sale> { @sales.filter(sale => sale.buyer
 fn Referee.board(self) -> Text {
   var board = screen.board(@stand_in())
   for sale in @your_purchases() {
-    board.add("\n  {names[Int(sale.seller)]}'s step: {@deal.rule.step(sale.slot).describe()}")
+    board.add("\n  {names[Int(sale.seller)]}'s step: {@setup.rule.step(sale.slot).describe()}")
   }
 
   for sale in @sales { board.add("\n  {sale_line(sale)}") }
@@ -88,7 +88,7 @@ fn Referee.ledger(self) -> Text {
   if @deals.is_empty() { return "No deals yet." }
 
   // Each way that the day's calls could go, for all that you know.
-  days = @notebooks[0].candidates.map(rule => copy rule.finish_day([@deal.yesterday])[1..])
+  days = @notebooks[0].candidates.map(rule => copy rule.finish_day([@setup.yesterday])[1..])
   var text = "Deals:"
   for Entry { trade, calls_made } in @deals {
     line = match trade {
@@ -229,14 +229,14 @@ fn Referee.hear_your_answer(edit self, accepts: Bool) {
 }
 
 fn Referee.hear_purchase(edit self, seller: Seat) {
-  (name, slot) = (names[Int(seller)], @deal.slots[Int(seller)])
+  (name, slot) = (names[Int(seller)], @setup.slots[Int(seller)])
   if @possibilities(:you, slot) == 1 {
     @expect_text("You already know {name}'s step.")
     return
   }
 
   price = 5 + 5 * @your_purchases().size
-  step = @deal.rule.step(slot).describe()
+  step = @setup.rule.step(slot).describe()
   @expect_text("You pay {name} {price} min. {name} whispers the {slot.name}:\n  \"{step}\"")
   @record(Sale { buyer: :you, seller, slot, price })
   @sellers.push(seller)
@@ -256,7 +256,7 @@ fn Referee.hear_payment(edit self, line: Str, sale: Sale) {
 
 fn Referee.record(edit self, sale: Sale) {
   edit notebook = @notebooks[Int(sale.buyer)]
-  notebook = notebook.knowing(sale.slot, @deal.rule.step(sale.slot))
+  notebook = notebook.knowing(sale.slot, @setup.rule.step(sale.slot))
   @sales.push(sale)
   @deals.push(Entry { trade: :sale(sale), calls_made: @calls.size })
 }
@@ -268,7 +268,7 @@ fn Referee.possibilities(self, seat: Seat, slot: Slot) -> Int {
 // Works out what each visitor who has just sold to you should ask for.
 fn Referee.plan_shopping(edit self) {
   for buyer in @sellers.sorted_by(seat => @place_in_turn(seat)) {
-    days = @notebooks[Int(buyer)].candidates.map(rule => rule.finish_day([@deal.yesterday]))
+    days = @notebooks[Int(buyer)].candidates.map(rule => rule.finish_day([@setup.yesterday]))
     if Set.of(days).size == 1 { continue }
 
     var slot = Slot.add
@@ -276,7 +276,7 @@ fn Referee.plan_shopping(edit self) {
       if @possibilities(buyer, later) > @possibilities(buyer, slot) { slot = later }
     }
 
-    seller = Seat.all[@deal.slots.find(slot) else panic("each step is told to someone")]
+    seller = Seat.all[@setup.slots.find(slot) else panic("each step is told to someone")]
     @due.push(Sale { buyer, seller, slot, price: 5 })
   }
 
@@ -289,8 +289,8 @@ fn Referee.place_in_turn(self, visitor: Seat) -> Int {
 
 fn Referee.hear_call(edit self, line: Str, called: Number) {
   expect @asked is none and @due.is_empty() and not @calls.has(called)
-  expect called == @deal.rule.next([@deal.yesterday] + @calls)
-  shown = [@deal.yesterday] + @calls
+  expect called == @setup.rule.next([@setup.yesterday] + @calls)
+  shown = [@setup.yesterday] + @calls
   for edit notebook in @notebooks { notebook.hear(shown, called) }
   @calls.push(called)
   @plan_shopping()
@@ -308,8 +308,8 @@ fn Referee.check_closing(self, seed: Int) {
   lines = @unread.reversed().map(line => line.words().list().join(" "))
   expect lines.has("The shutter comes down on game {seed}. The rule was:")
 
-  rule = @deal.rule
-  teller = @deal.slots.map(slot => slot.name)
+  rule = @setup.rule
+  teller = @setup.slots.map(slot => slot.name)
   for at, (slot, step) in [
     ("add", "Add {rule.stride}."),
     ("flip", "If it ends in {rule.ending}, reverse its digits."),
@@ -360,8 +360,8 @@ fn saved_in(ledger: Str, seat: Seat) -> Int {
 
 // A step that leaves the number alone shows a dot.
 fn Referee.working_line(self, call: Int) -> Text {
-  shown = [@deal.yesterday] + @calls[..call - 1]
-  numbers = by_hand.after_each_step(@deal.rule, shown)
+  shown = [@setup.yesterday] + @calls[..call - 1]
+  numbers = by_hand.after_each_step(@setup.rule, shown)
   steps = List.filled_by(4, at => {
     if at > 0 and numbers[at] == numbers[at - 1] { "." } else { numbers[at].zero_pad(2) }
   })

@@ -1,6 +1,6 @@
 import random
-import ./deal { Deal }
 import ./samples { after_calls }
+import ./setup { Setup }
 
 test "a call says who is served" {
   expect call(after_calls(1)) == "\n4:05  Now serving 61. Ada goes up to the counter."
@@ -49,8 +49,8 @@ test swap_receipt {
 type CallsMade = Int where 0 <= it <= 12
 
 test "any board has each ticket with its holder, waiting or served" (seed: Int, calls: CallsMade) {
-  deal = Deal(seed)
-  var game = Game(deal), served = List<Number>()
+  setup = Setup(seed)
+  var game = Game(setup), served = List<Number>()
   for _ in 0..calls { served.push(game.call()) }
 
   lines = board(game).lines().map(line => "{line}")
@@ -59,33 +59,33 @@ test "any board has each ticket with its holder, waiting or served" (seed: Int, 
     waiting = game.tickets.hand(seat).filter(ticket => not served.has(ticket))
     row = lines[2 + at].pad_end(column)
     expect row[..column].words().list().join(" ")
-      == "{name(seat)} {deal.slots[at].name} {waiting.map(n => n.zero_pad(2)).join(" ")}"
+      == "{name(seat)} {setup.slots[at].name} {waiting.map(n => n.zero_pad(2)).join(" ")}"
     expect row[column..]
-      == served.filter(n => deal.holders[n] == seat).map(n => n.zero_pad(2)).join(" ")
+      == served.filter(n => setup.holders[n] == seat).map(n => n.zero_pad(2)).join(" ")
   }
 
-  shown = ([deal.yesterday] + served).map(number => number.zero_pad(2))
+  shown = ([setup.yesterday] + served).map(number => number.zero_pad(2))
   left = if calls == 11 { "1 left" } else { "{12 - calls} calls left" }
   expect lines[6] == "  Board: {shown.join(" > ")}  ({left})"
 }
 
 test "the welcome and the board give away your step and no other" (seed: Int) {
-  deal = Deal(seed)
-  game = Game(deal)
+  setup = Setup(seed)
+  game = Game(setup)
   for text in [welcome(game), board(game)] {
     for slot in Slot.all {
-      expect text.contains(deal.rule.step(slot).describe()) == (slot == deal.slots[0])
+      expect text.contains(setup.rule.step(slot).describe()) == (slot == setup.slots[0])
     }
   }
 }
 
 test "the closing shows the rule, its workings and the totals" {
-  deal = Deal(1)
+  setup = Setup(1)
 
   // Pretend that you began with Ada's 61, and she with your 04.
-  var dealt = copy deal.holders
+  var dealt = copy setup.holders
   dealt.swap(4, 61)
-  lines = closing(after_calls(12), deal.rule, dealt, 1).lines().map(line => "{line}")
+  lines = closing(after_calls(12), setup.rule, dealt, 1).lines().map(line => "{line}")
   for line in [
     "  1. add   Add 10.                               (Ada)",
     "  4. skip  Skip multiples of 7.                  (Cleo)",
@@ -101,10 +101,10 @@ test "the closing shows the rule, its workings and the totals" {
 
 // Play seldom reaches the longest figures, which need a hand that's all hopeless or all called.
 test "the closing fits in 80 columns, whoever ends up with which tickets" (seed: Int) {
-  deal = Deal(seed)
-  day = deal.rule.finish_day([deal.yesterday])
-  var tickets = List.filled_by(100, at => at).filter(ticket => deal.holders[ticket] is not none)
-  var rng = random.new(seed), holders = copy deal.holders
+  setup = Setup(seed)
+  day = setup.rule.finish_day([setup.yesterday])
+  var tickets = List.filled_by(100, at => at).filter(ticket => setup.holders[ticket] is not none)
+  var rng = random.new(seed), holders = copy setup.holders
   rng.shuffle(edit tickets)
   if each(false, true) {
     tickets.sort_by(ticket => day.find(Number(ticket)) else day.size)
@@ -112,14 +112,14 @@ test "the closing fits in 80 columns, whoever ends up with which tickets" (seed:
 
   for at, ticket in tickets { holders[ticket] = Seat.all[at / 5] }
 
-  var game = Game(Deal { ..deal, holders })
+  var game = Game(Setup { ..setup, holders })
   for seller in Seat.all[1..=each(0, 3)] {
     _ = game.buy(seller) catch _ { continue }
   }
 
   while not game.clerk.is_closed() { _ = game.call() }
 
-  text = closing(game, deal.rule, deal.holders, Int.min_value())
+  text = closing(game, setup.rule, setup.holders, Int.min_value())
   expect text.lines().filter(line => line.char_count() > 80) == []
 }
 

@@ -1,12 +1,12 @@
 // Random input for whole games.
 import random
-import ../deal { Deal }
+import ../setup { Setup }
 import ../tickets { Seat, Tickets }
 
 // Types ahead, so that any kind of line may meet either prompt. Half are swaps of dealt tickets.
-pub fn random_input(deal: Deal, seed: Int) -> Text {
+pub fn random_input(setup: Setup, seed: Int) -> Text {
   var rng = random.new(seed), input = ""
-  tickets = Tickets(deal.holders)
+  tickets = Tickets(setup.holders)
   everyones = Seat.all.flat_map(seat => tickets.hand(seat))
   for _ in 0..rng.between(60, 200) {
     given = rng.choice(if rng.chance(0.7) { tickets.hand(:you) } else { copy everyones })

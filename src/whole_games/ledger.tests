@@ -1,6 +1,6 @@
 // The ledger, when you ask for it and at closing time.
 import server/scenarios
-import ../deal { Deal }
+import ../setup { Setup }
 import ./generated { random_input, with_purchases }
 import ./helpers {
   expect_block, expect_closing, expect_totals, heading, heading_after_sale, play, refusing_for,
@@ -146,7 +146,7 @@ test "the closing ledger leaves out a bid that you refused" with scenarios {
 
 test "looking at the ledger at every prompt changes nothing else" (seed: Int) with scenarios {
   set_time_limit(120s)
-  input = with_purchases(random_input(Deal(seed), seed), seed).replace("notes\n", "")
+  input = with_purchases(random_input(Setup(seed), seed), seed).replace("notes\n", "")
   plain = play(input, seed)
   looking = play(input.replace("\n", "\nledger\n"), seed)
   expect without_looks(looking) == without_looks(plain)

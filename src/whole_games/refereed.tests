@@ -1,7 +1,7 @@
 // Games that the referee follows line by line.
 import server/scenarios
-import ../deal { Deal }
 import ../referee
+import ../setup { Setup }
 import ./generated { random_input, with_purchases }
 import ./helpers { play, refusing_for }
 
@@ -11,13 +11,13 @@ fn expect_referee_agrees(input: Str, seed: Int) {
 
 test "a referee agrees with every swap, call, total and winner" (seed: Int) with scenarios {
   set_time_limit(120s)
-  expect_referee_agrees(random_input(Deal(seed), seed), seed)
+  expect_referee_agrees(random_input(Setup(seed), seed), seed)
 }
 
 test "a referee agrees with every sale, and with each visitor's shopping" (seed: Int)
     with scenarios {
   set_time_limit(120s)
-  expect_referee_agrees(with_purchases(random_input(Deal(seed), seed), seed), seed)
+  expect_referee_agrees(with_purchases(random_input(Setup(seed), seed), seed), seed)
 }
 
 // Late in the day, a visitor may have nothing left to buy, or no turn in which to buy it.

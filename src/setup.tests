@@ -3,11 +3,11 @@ import ./tickets { Tickets }
 import ./waiting
 
 test "everyone starts with five tickets, two to be called, and the same total" (seed: Int) {
-  deal = Deal(seed)
-  day = deal.rule.finish_day([deal.yesterday])
-  expect deal.holders[deal.yesterday] is none
+  setup = Setup(seed)
+  day = setup.rule.finish_day([setup.yesterday])
+  expect setup.holders[setup.yesterday] is none
   for seat in Seat.all {
-    hand = Tickets(deal.holders).hand(seat)
+    hand = Tickets(setup.holders).hand(seat)
     expect hand.size == 5
     expect hand.count(ticket => day.has(ticket)) == 2
     expect waiting.total(hand, day) == 335
@@ -17,20 +17,20 @@ test "everyone starts with five tickets, two to be called, and the same total" (
 // A bad day may be one in some hundreds, so this tries a run of seeds.
 test "every step changes a call, and two of them none in the day's first half" (seed: Int) {
   for offset in 0..50 {
-    deal = Deal(seed +% offset)
-    day = deal.rule.finish_day([deal.yesterday])
-    expect by_hand.needs_every_step(deal.rule, day)
-    expect Slot.all.count(slot => by_hand.needs_step(deal.rule, slot, day[..=6])) <= 2
+    setup = Setup(seed +% offset)
+    day = setup.rule.finish_day([setup.yesterday])
+    expect by_hand.needs_every_step(setup.rule, day)
+    expect Slot.all.count(slot => by_hand.needs_step(setup.rule, slot, day[..=6])) <= 2
   }
 }
 
 test "each player is told a different step" (seed: Int) {
-  expect Set.of(Deal(seed).slots).size == 4
+  expect Set.of(Setup(seed).slots).size == 4
 }
 
-test "a seed always gives the same deal, and seeds differ" {
-  expect Deal(1) == Deal(1)
-  expect Set.of(List.filled_by(20, seed => Deal(seed).rule)).size == 20
+test "a seed always gives the same setup, and seeds differ" {
+  expect Setup(1) == Setup(1)
+  expect Set.of(List.filled_by(20, seed => Setup(seed).rule)).size == 20
 }
 
 test "a day isn't lively if someone's step changes no call" {

@@ -6,9 +6,9 @@ import ./tickets { Holders, Seat }
 const hopeless_per_player = 3
 
 // `slots` has the slot whose step each seat is told.
-pub data Deal { rule: Rule, yesterday: Number, slots: [Slot; 4], holders: Holders }
+pub data Setup { rule: Rule, yesterday: Number, slots: [Slot; 4], holders: Holders }
 
-pub fn Deal.new(seed: Int) -> Deal {
+pub fn Setup.new(seed: Int) -> Setup {
   claim result.rule.needs_every_step(result.yesterday)
 
   var rng = random.new(seed)
@@ -20,7 +20,7 @@ pub fn Deal.new(seed: Int) -> Deal {
     day = rule.finish_day([yesterday])
     var slots: [Slot; 4] = [:add, :flip, :jump, :skip]
     rng.shuffle(edit slots)
-    return Deal { rule, yesterday, slots, holders: hand_out(day, edit rng) }
+    return Setup { rule, yesterday, slots, holders: hand_out(day, edit rng) }
   }
 }
 
@@ -43,7 +43,7 @@ fn is_lively(rule: Rule, yesterday: Number) -> Bool {
 }
 
 // Everyone gets an early call, the call that's as far from the end of the day, and some hopeless
-// numbers. So all totals start equal, and only the swaps decide who wins.
+// numbers. So all totals start equal, and only the day's swaps and sales decide who wins.
 fn hand_out(day: History, edit rng: Rng) -> Holders {
   var early_calls = List.filled_by(calls_per_day / 2, at => at + 1)
   var hopeless = List<Number>()
