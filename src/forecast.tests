@@ -11,8 +11,8 @@ test "someone who knows the whole rule knows every wait" {
   forecast = Forecast(knowing(Slot.all), [11])  // The day begins 18, 26, 33.
   expect forecast.wait_seconds(18) == 5 * 60
   expect forecast.wait_seconds(33) == 15 * 60
-  expect forecast.saving(gives: 33, gets: 18) == 10 * 60
-  expect forecast.saving(gives: 18, gets: 25) == -85 * 60
+  expect forecast.saving_seconds(gives: 33, gets: 18) == 10 * 60
+  expect forecast.saving_seconds(gives: 18, gets: 25) == -85 * 60
 }
 
 test "a wait is the average over the rules that are left" {

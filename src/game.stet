@@ -1,7 +1,7 @@
 // One hour in the office: the clerk, the tickets, and what each player knows.
 import ./clerk { Clerk }
 import ./forecast { Forecast }
-import ./ledger { Entry, Trade, leads_to, sales_in }
+import ./ledger { Entry, Deal, leads_to, sales_in }
 import ./notebook {
   Notebook, agree, calling, either_order, explaining, explaining_one_more, explains, having,
   having_one_more, leaves_calls_open, needing_every_step,
@@ -93,8 +93,10 @@ pub unique type Game {
 
   // No sale is undone, and nobody pays for a step that they were told or have bought before.
   claim every method { (old @sales).is_prefix_of(@sales) }
-  claim every at in 0..@sales.size { is_fair(@sales[at], @slots, @sales[..at]) }
-  claim if @bid is some(sale) { sale.seller == :you and is_fair(sale, @slots, @sales) }
+  claim every at in 0..@sales.size { is_new_and_first_hand(@sales[at], @slots, @sales[..at]) }
+  claim if @bid is some(sale) {
+    sale.seller == :you and is_new_and_first_hand(sale, @slots, @sales)
+  }
 
   // So you can't run out of prices.
   claim known_slots(:you, @slots, @sales).all_distinct(slot => slot)
@@ -127,7 +129,7 @@ pub spec fn known_slots(seat: Seat, slots: [Slot; 4], sales: [Sale]) -> [Slot] {
 }
 
 // Says that the step is new to the buyer, and is the one that the seller was told, so not resold.
-spec fn is_fair(sale: Sale, slots: [Slot; 4], earlier: [Sale]) -> Bool {
+spec fn is_new_and_first_hand(sale: Sale, slots: [Slot; 4], earlier: [Sale]) -> Bool {
   sale.slot == slots[Int(sale.seller)]
     and not known_slots(sale.buyer, slots, earlier).has(sale.slot)
 }
@@ -306,7 +308,7 @@ pub fn Game.answer(edit self, accepts: Bool) {
 pub fn Game.buy(edit self, seller: Seat) -> Purchase {
   require seller != :you, @tickets.pending is none, @bid is none
   claim never panics
-  claim has_same_swaps(old self, self) and @bid is none
+  claim has_same_swaps_and_calls(old self, self) and @bid is none
   claim fails == ((old self).your_notebook().possible_steps(@slots[Int(seller)]).size == 1)
   claim if fails { identical(self, old self) }
   claim if succeeds {
@@ -338,7 +340,7 @@ pub fn Game.buy(edit self, seller: Seat) -> Purchase {
 pub fn Game.shop(edit self, seat: Seat) -> Shopping {
   require seat != :you, @tickets.pending is none, @bid is none
   claim never panics
-  claim has_same_swaps(old self, self)
+  claim has_same_swaps_and_calls(old self, self)
   claim (result is :nothing) == ((old self).step_wish_of(seat) is none)
   claim match result {
     :nothing => @sales == old @sales and @bid is none
@@ -380,7 +382,7 @@ pub fn Game.shop(edit self, seat: Seat) -> Shopping {
 pub fn Game.answer_bid(edit self, accepts: Bool) {
   require @bid is not none
   claim never panics
-  claim has_same_swaps(old self, self) and @bid is none and @will_shop == old @will_shop
+  claim has_same_swaps_and_calls(old self, self) and @bid is none and @will_shop == old @will_shop
   claim if accepts and old @bid is some(sale) {
     @sales == old @sales + [sale] and is_listed(:sale(sale), old self, self)
   } else {
@@ -393,7 +395,7 @@ pub fn Game.answer_bid(edit self, accepts: Bool) {
 
 // Makes an agreed sale. The seller reads the step from their own notebook, and the buyer notes it.
 fn Game.sell(edit self, sale: Sale) -> Step {
-  proved require is_fair(sale, @slots, @sales) and @bid is none
+  proved require is_new_and_first_hand(sale, @slots, @sales) and @bid is none
 
   // No visitor pays for a step once its notebook fixes all the remaining calls.
   proved require sale.buyer == :you or leaves_calls_open(@notebooks[Int(sale.buyer)], @clerk.shown)
@@ -408,7 +410,7 @@ fn Game.sell(edit self, sale: Sale) -> Step {
   step = @notebooks[Int(sale.seller)].settled_step(sale.slot) else panic("the seller was told it")
   @notebooks[Int(sale.buyer)] = @notebooks[Int(sale.buyer)].knowing(sale.slot, step)
   @sales.push(sale)
-  @ledger.push(Entry { trade: :sale(sale), calls_made: @clerk.calls_made() })
+  @ledger.push(Entry { deal: :sale(sale), calls_made: @clerk.calls_made() })
 
   // The buyer knows one more slot, and nobody else does.
   prove every seat: Seat {
@@ -443,7 +445,7 @@ fn Game.settle(edit self, by: Seat, accepts: Bool) {
   offer = @tickets.pending else panic("an offer is waiting")
   @tickets.answer(by, accepts)
   if accepts {
-    @ledger.push(Entry { trade: :swap(offer), calls_made: @clerk.calls_made() })
+    @ledger.push(Entry { deal: :swap(offer), calls_made: @clerk.calls_made() })
   }
 }
 
@@ -465,8 +467,8 @@ spec fn is_recorded(offer: Offer, before: Game, after: Game) -> Bool {
 }
 
 // Says that the ledger has gained this deal, with the time when it was made, and no other.
-spec fn is_listed(trade: Trade, before: Game, after: Game) -> Bool {
-  after.ledger == before.ledger + [Entry { trade, calls_made: before.clerk.calls_made() }]
+spec fn is_listed(deal: Deal, before: Game, after: Game) -> Bool {
+  after.ledger == before.ledger + [Entry { deal, calls_made: before.clerk.calls_made() }]
 }
 
 spec fn has_same_sales(before: Game, after: Game) -> Bool {
@@ -474,7 +476,7 @@ spec fn has_same_sales(before: Game, after: Game) -> Bool {
 }
 
 // A sale moves no ticket, takes no time, and isn't remembered as an eager offer.
-spec fn has_same_swaps(before: Game, after: Game) -> Bool {
+spec fn has_same_swaps_and_calls(before: Game, after: Game) -> Bool {
   after.tickets == before.tickets
     and after.heard == before.heard
     and after.clerk.shown == before.clerk.shown
@@ -485,7 +487,7 @@ fn Game.wish_of(self, seat: Seat) -> Offer? {
 }
 
 fn Game.step_wish_of(self, buyer: Seat) -> Sale? {
-  claim if result is some(sale) { is_fair(sale, @slots, @sales) }
+  claim if result is some(sale) { is_new_and_first_hand(sale, @slots, @sales) }
   claim if @will_shop[Int(buyer)] {
     result?.seller == visitor.choose_seller(@notebooks[Int(buyer)], @slots, @clerk.shown)
   }

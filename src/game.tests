@@ -215,8 +215,8 @@ test "the ledger has the deals in order, but no offer that was refused or is wai
   expect game.buy(:ada) fails AlreadyKnown {}
 
   var entries: List<Entry> = [
-    Entry { trade: :swap(swap), calls_made: 0 },
-    Entry { trade: :sale(purchase), calls_made: 0 },
+    Entry { deal: :swap(swap), calls_made: 0 },
+    Entry { deal: :sale(purchase), calls_made: 0 },
   ]
   _ = game.call()
   :asked_you(bid) = game.shop(:ada) else panic("Ada wants your step")
@@ -224,7 +224,7 @@ test "the ledger has the deals in order, but no offer that was refused or is wai
 
   accepts = each(false, true)
   game.answer_bid(accepts)
-  if accepts { entries.push(Entry { trade: :sale(bid), calls_made: 1 }) }
+  if accepts { entries.push(Entry { deal: :sale(bid), calls_made: 1 }) }
   expect game.ledger == entries
 }
 
@@ -235,5 +235,5 @@ test "a visitor's offer to you goes into the ledger only on your yes" {
 
   accepts = each(false, true)
   game.answer(accepts)
-  expect game.ledger == if accepts { [Entry { trade: :swap(offer), calls_made: 0 }] } else { [] }
+  expect game.ledger == if accepts { [Entry { deal: :swap(offer), calls_made: 0 }] } else { [] }
 }

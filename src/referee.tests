@@ -90,8 +90,8 @@ fn Referee.ledger(self) -> Text {
   // Each way that the day's calls could go, for all that you know.
   days = @notebooks[0].candidates.map(rule => copy rule.finish_day([@setup.yesterday])[1..])
   var text = "Deals:"
-  for Entry { trade, calls_made } in @deals {
-    line = match trade {
+  for Entry { deal, calls_made } in @deals {
+    line = match deal {
       :swap(offer) => swap_line(offer, days)
       :sale(sale) => sale_line(sale)
     }
@@ -214,7 +214,7 @@ fn Referee.offer(self, from: Seat, given: Number, wanted: Number, to: Seat) -> O
 
 fn Referee.swap(edit self, offer: Offer) {
   @holders.swap(offer.given, offer.wanted)
-  @deals.push(Entry { trade: :swap(offer), calls_made: @calls.size })
+  @deals.push(Entry { deal: :swap(offer), calls_made: @calls.size })
 }
 
 fn Referee.hear_your_answer(edit self, accepts: Bool) {
@@ -258,7 +258,7 @@ fn Referee.record(edit self, sale: Sale) {
   edit notebook = @notebooks[Int(sale.buyer)]
   notebook = notebook.knowing(sale.slot, @setup.rule.step(sale.slot))
   @sales.push(sale)
-  @deals.push(Entry { trade: :sale(sale), calls_made: @calls.size })
+  @deals.push(Entry { deal: :sale(sale), calls_made: @calls.size })
 }
 
 fn Referee.possibilities(self, seat: Seat, slot: Slot) -> Int {

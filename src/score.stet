@@ -101,7 +101,7 @@ pub proof fn ledger_adds_up(
 
   if entries.last() is some(last) {
     earlier = entries[..entries.size - 1]
-    match last.trade {
+    match last.deal {
       :sale(_) => ledger_adds_up(seat, dealt, earlier, holders, day)
       :swap(offer) => {
         ledger_adds_up(seat, dealt, earlier, undone(offer, holders), day)
@@ -130,7 +130,7 @@ proof fn swap_moves_two_waits(seat: Seat, offer: Offer, after: Holders, day: His
 
 // What the seat saved by a deal, or minus what the other side saved.
 spec fn gain(seat: Seat, entry: Entry, day: History) -> Int {
-  :swap(offer) = entry.trade else return 0
+  :swap(offer) = entry.deal else return 0
   saving = waiting.minutes(offer.given, day) - waiting.minutes(offer.wanted, day)
   if seat == offer.from { saving } else if seat == offer.to { -saving } else { 0 }
 }

@@ -148,8 +148,9 @@ pub fn ledger(game: Game) -> Text {
 
   forecast = Forecast(game.your_notebook(), game.clerk.shown)
   lines = game.ledger.map(entry => {
-    words = match entry.trade {
-      :swap(offer) => swap_receipt(offer, forecast.settled_saving(offer.given, offer.wanted))
+    words = match entry.deal {
+      :swap(offer) =>
+        swap_receipt(offer, forecast.settled_saving_minutes(offer.given, offer.wanted))
       :sale(sale) => receipt(sale)
     }
 

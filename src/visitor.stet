@@ -1,6 +1,6 @@
 // How a computer visitor makes and answers offers, and shops for a step. Nothing here can reach the
 // clerk, or anyone else's notebook.
-import ./forecast { Forecast, Saving, Wait }
+import ./forecast { Forecast, SavingSeconds, WaitSeconds }
 import ./notebook { Notebook, leaves_calls_open }
 import ./rule { History, Number, Slot }
 import ./tickets { Holders, Offer, Seat, is_about, is_between_owners }
@@ -45,10 +45,10 @@ pub fn choose_offer(seat: Seat, notebook: Notebook, room: Room) -> Offer? {
 
   claim never panics
 
-  prices = price_tickets(notebook, room)
+  waits = expected_waits(notebook, room)
   possible_offers(seat, room)
-    .filter(offer => appeal(offer, prices) > 0 and not was_tried(offer, room.heard))
-    .max_by(offer => appeal(offer, prices))
+    .filter(offer => appeal(offer, waits) > 0 and not was_tried(offer, room.heard))
+    .max_by(offer => appeal(offer, waits))
 }
 
 // Says that the seat offers its own ticket for someone else's, and that neither has been called.
@@ -76,10 +76,10 @@ fn possible_offers(from: Seat, room: Room) -> List<Offer> {
   offers
 }
 
-// A ticket's expected wait in seconds, by the visitor's own notebook and by a bystander's.
-type Price { own: Wait, common: Wait }
+// A ticket's expected wait, by the visitor's own notebook and by a bystander's.
+type Waits { own: WaitSeconds, common: WaitSeconds }
 
-fn price_tickets(notebook: Notebook, room: Room) -> Map<Number, Price> {
+fn expected_waits(notebook: Notebook, room: Room) -> Map<Number, Waits> {
   require notebook.candidates.size > 0, room.bystander.candidates.size > 0
   claim never panics
   claim every ticket: Number {
@@ -88,19 +88,19 @@ fn price_tickets(notebook: Notebook, room: Room) -> Map<Number, Price> {
 
   own = Forecast(notebook, room.shown)
   common = Forecast(room.bystander, room.shown)
-  var prices = Map<Number, Price>()
+  var waits = Map<Number, Waits>()
   for ticket, holder in room.holders {
     if holder is none { continue }
-    prices[ticket] = Price { own: own.wait_seconds(ticket), common: common.wait_seconds(ticket) }
+    waits[ticket] = Waits { own: own.wait_seconds(ticket), common: common.wait_seconds(ticket) }
   }
 
-  prices
+  waits
 }
 
 // Is 0 for a swap that isn't worth asking for. One that looks generous is likelier to be accepted.
-fn appeal(offer: Offer, prices: Map<Number, Price>) -> Int {
-  given = prices.get(offer.given) else panic("every held ticket has a price")
-  wanted = prices.get(offer.wanted) else panic("every held ticket has a price")
+fn appeal(offer: Offer, waits: Map<Number, Waits>) -> Int {
+  given = waits.get(offer.given) else panic("every held ticket has its waits")
+  wanted = waits.get(offer.wanted) else panic("every held ticket has its waits")
   saving = given.own - wanted.own
   seeming_gift = wanted.common - given.common
   if saving < least_saving_seconds or seeming_gift < 0 { 0 } else { saving + seeming_gift }
@@ -163,8 +163,8 @@ pub fn judge(offer: Offer, notebook: Notebook, room: Room) -> Verdict {
   weigh(expected, feared, suspicion(offer.to, eagerness(offer, room.heard, room.shown.size - 1)))
 }
 
-fn saving_for_receiver(offer: Offer, notebook: Notebook, shown: History) -> Saving {
-  Forecast(notebook, shown).saving(gives: offer.wanted, gets: offer.given)
+fn saving_for_receiver(offer: Offer, notebook: Notebook, shown: History) -> SavingSeconds {
+  Forecast(notebook, shown).saving_seconds(gives: offer.wanted, gets: offer.given)
 }
 
 // Counts the asker's earlier offers that were made to the same visitor since the last call, or that
@@ -193,7 +193,7 @@ fn suspicion(seat: Seat, eager_offers: Size) -> Percent {
 }
 
 // The more suspicious a visitor is, the more it goes by what it fears and not by what it expects.
-fn weigh(expected: Saving, feared: Saving, doubt: Percent) -> Verdict {
+fn weigh(expected: SavingSeconds, feared: SavingSeconds, doubt: Percent) -> Verdict {
   require feared <= expected
   claim if result is :accepts { expected > 0 }
   claim if feared > 0 { result is :accepts }
@@ -204,8 +204,8 @@ fn weigh(expected: Saving, feared: Saving, doubt: Percent) -> Verdict {
 
 pub proof fn eagerness_never_helps(
   seat: Seat,
-  expected: Saving,
-  feared: Saving,
+  expected: SavingSeconds,
+  feared: SavingSeconds,
   fewer: Size,
   more: Size,
 ) {

@@ -24,7 +24,7 @@ pub fn minutes(ticket: Number, day: [Number]) -> Int {
 pub fn total(hand: [Number], day: [Number]) -> Int { hand.sum(ticket => minutes(ticket, day)) }
 
 // The minutes that someone saves by a swap, which are negative if it's a bad one.
-pub fn saving(gives: Number, gets: Number, day: [Number]) -> Int {
+pub fn saving_minutes(gives: Number, gets: Number, day: [Number]) -> Int {
   minutes(gives, day) - minutes(gets, day)
 }
 
