@@ -61,26 +61,13 @@ pub unique type Game {
   claim every notebook in @notebooks { notebook.candidates.has(@clerk.secret()) }
   claim @bystander.candidates.has(@clerk.secret())
 
-  // A player's notebook is the bystander's and the steps that they were told or bought, and no
-  // more.
-  claim every seat: Seat {
-    every rule: Rule {
-      @notebooks[Int(seat)].candidates.has(rule)
-        == (@bystander.candidates.has(rule)
-          and agree(rule, @clerk.secret(), known_slots(seat, @slots, @sales)))
-    }
-  }
-
-  // The bystander's has just the rules that would have made the same calls, and in which every step
-  // changes a call by closing time.
-  claim every rule: Rule {
-    @bystander.candidates.has(rule)
-      == (explains(rule, @clerk.shown) and rule.needs_every_step(@clerk.shown[0]))
-  }
-
-  // The same goes for the rules' order and how often each is listed, which a forecast could notice.
+  // The bystander's notebook has just the rules that would have made the same calls, and in which
+  // every step changes a call by closing time. This fixes their order too, and how often each is
+  // listed, which a forecast could notice.
   claim @bystander.candidates
     == explaining(needing_every_step(all_rules(), @clerk.shown[0]), @clerk.shown)
+
+  // A player's has just those of them that fit the steps that the player was told or bought.
   claim every seat: Seat {
     @notebooks[Int(seat)].candidates
       == having(@bystander.candidates, known_slots(seat, @slots, @sales), @clerk.secret())

@@ -14,10 +14,6 @@ pub fn Notebook.new() -> Notebook {
 // Returns what's left of this notebook once it's known that, in the day that follows yesterday's
 // number, every step changes a call.
 pub fn Notebook.starting_from(self, yesterday: Number) -> Notebook {
-  claim every rule: Rule {
-    result.candidates.has(rule) == (@candidates.has(rule) and rule.needs_every_step(yesterday))
-  }
-
   claim result.candidates == needing_every_step(@candidates, yesterday)
 
   Notebook { candidates: @candidates.filter(rule => rule.needs_every_step(yesterday)) }
@@ -35,10 +31,6 @@ pub fn Notebook.knowing(self, slot: Slot, step: Step) -> Notebook {
 // Crosses out the rules that would have called anything else after `shown`.
 pub fn Notebook.hear(edit self, shown: [Number], called: Number) {
   require 1 <= shown.size <= calls_per_day
-  claim every rule: Rule {
-    @candidates.has(rule) == ((old @candidates).has(rule) and rule.next(shown) == called)
-  }
-
   claim @candidates == calling(old @candidates, shown, called)
 
   @candidates = @candidates.filter(rule => rule.next(shown) == called)

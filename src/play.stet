@@ -54,11 +54,6 @@ pub fn play(seed: Int) {
 }
 
 fn visitors_make_offers(edit game: Game, edit player: Player) {
-  // A visitor's offer to you is accepted only if you've just said yes to it.
-  claim before Game.answer(_, accepts) {
-    if accepts { last Player.accepts returned true }
-  }
-
   // The offer that's settled is the one that you were just asked about, and it gets your answer.
   claim before Game.answer(now, accepts) {
     last Player.accepts(_, question, _) returned said

@@ -145,7 +145,6 @@ pub fn judge(offer: Offer, notebook: Notebook, room: Room) -> Verdict {
   claim never panics
 
   // A visitor never takes a swap that it expects to lose by.
-  claim if result is :accepts { saving_for_receiver(offer, notebook, room.shown) > 0 }
   claim if result is :accepts {
     forecast = Forecast(notebook, room.shown)
     forecast.wait_seconds(offer.given) < forecast.wait_seconds(offer.wanted)
