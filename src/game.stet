@@ -22,11 +22,9 @@ pub unique type Game {
   pub readonly tickets: Tickets,
   pub readonly dealt: ProofOnly<Holders>,
   pub readonly slots: [Slot; 4],
-  pub readonly your_step: Step,
   notebooks: Notebooks,
   pub readonly bystander: Notebook,
   heard: List<Heard> = [],
-  pub readonly sales: List<Sale> = [],
   pub readonly ledger: List<Entry> = [],
   pub readonly bid: Sale? = none,     // A visitor's offer for your step, until you answer it.
   will_shop: [Bool; 4] = [false; 4],  // Which seats have sold to you since their last turn.
@@ -38,9 +36,6 @@ pub unique type Game {
   claim every method {
     @clerk.shown[..(old @clerk).shown.size] == (old @clerk).shown
   }
-
-  // The step that you're told is true.
-  claim @your_step == @clerk.secret().step(@slots[Int(Seat.you)])
 
   // Who was told which step never changes, and no ticket appears or vanishes.
   claim every method { @slots == old @slots }
@@ -69,8 +64,11 @@ pub unique type Game {
 
   // A player's has just those of them that fit the steps that the player was told or bought.
   claim every seat: Seat {
-    @notebooks[Int(seat)].candidates
-      == having(@bystander.candidates, known_slots(seat, @slots, @sales), @clerk.secret())
+    @notebooks[Int(seat)].candidates == having(
+      @bystander.candidates,
+      known_slots(seat, @slots, sales_in(@ledger)),
+      @clerk.secret(),
+    )
   }
 
   // An offer that's waiting for its answer is for tickets that haven't been called.
@@ -78,22 +76,23 @@ pub unique type Game {
     not @clerk.shown.has(offer.given) and not @clerk.shown.has(offer.wanted)
   }
 
-  // No sale is undone, and nobody pays for a step that they were told or have bought before.
-  claim every method { (old @sales).is_prefix_of(@sales) }
-  claim every at in 0..@sales.size { is_new_and_first_hand(@sales[at], @slots, @sales[..at]) }
+  // Nobody pays for a step that they were told or have bought before.
+  claim every at in 0..sales_in(@ledger).size {
+    is_new_and_first_hand(sales_in(@ledger)[at], @slots, sales_in(@ledger)[..at])
+  }
+
   claim if @bid is some(sale) {
-    sale.seller == :you and is_new_and_first_hand(sale, @slots, @sales)
+    sale.seller == :you and is_new_and_first_hand(sale, @slots, sales_in(@ledger))
   }
 
   // So you can't run out of prices.
-  claim known_slots(:you, @slots, @sales).all_distinct(slot => slot)
+  claim known_slots(:you, @slots, sales_in(@ledger)).all_distinct(slot => slot)
 
   // No visitor asks for your step once its notebook fixes all the remaining calls.
   claim if @bid is some(sale) { leaves_calls_open(@notebooks[Int(sale.buyer)], @clerk.shown) }
 
-  // No deal is struck from the ledger or changed, and its sales are just those that were made.
+  // No deal is struck from the ledger or changed.
   claim every method { (old @ledger).is_prefix_of(@ledger) }
-  claim sales_in(@ledger) == @sales
 
   // Its swaps account for where every ticket is.
   claim every method { @dealt == old @dealt }
@@ -139,7 +138,7 @@ pub fn Game.new(setup: Setup) -> Game {
   claim result.clerk.secret() == setup.rule and result.tickets.holders == setup.holders
   claim result.clerk.shown == [setup.yesterday] and result.slots == setup.slots
   claim result.tickets.pending is none and result.heard.is_empty()
-  claim result.sales.is_empty() and result.bid is none and result.will_shop == [false; 4]
+  claim result.bid is none and result.will_shop == [false; 4]
   claim result.ledger.is_empty() and result.dealt == setup.holders
 
   bystander = Notebook().starting_from(setup.yesterday)
@@ -161,7 +160,6 @@ pub fn Game.new(setup: Setup) -> Game {
     tickets: Tickets(setup.holders),
     dealt: proof_only(setup.holders),
     slots: setup.slots,
-    your_step: setup.rule.step(setup.slots[Int(Seat.you)]),
     notebooks: setup.slots.map(slot => bystander.knowing(slot, setup.rule.step(slot))),
     bystander,
   }
@@ -169,9 +167,34 @@ pub fn Game.new(setup: Setup) -> Game {
 
 pub fn Game.your_notebook(self) -> read Notebook {
   claim result.candidates
-    == having(@bystander.candidates, known_slots(:you, @slots, @sales), @clerk.secret())
+    == having(@bystander.candidates, known_slots(:you, @slots, sales_in(@ledger)), @clerk.secret())
 
   @notebooks[Int(Seat.you)]
+}
+
+// The step that you were told.
+pub fn Game.your_step(self) -> Step {
+  claim result == @clerk.secret().step(@slots[Int(Seat.you)])
+
+  @known_step(:you, @slots[Int(Seat.you)])
+}
+
+pub fn Game.your_purchases(self) -> List<Purchase> {
+  purchases(:you, @sales()).map(sale => Purchase { sale, step: @known_step(:you, sale.slot) })
+}
+
+// Reads a step that the seat was told or has bought. Every rule in its notebook has that step.
+fn Game.known_step(self, seat: Seat, slot: Slot) -> Step {
+  proved require known_slots(seat, @slots, sales_in(@ledger)).has(slot)
+  claim result == @clerk.secret().step(slot)
+
+  @notebooks[Int(seat)].candidates[0].step(slot)
+}
+
+pub fn Game.sales(self) -> List<Sale> {
+  claim result == sales_in(@ledger)
+
+  @ledger.filter_map(entry => if entry.deal is :sale(sale) { some(sale) } else { none })
 }
 
 // The visitors take turns at going first.
@@ -184,7 +207,7 @@ pub fn Game.call(edit self) -> Number {
   require not @clerk.is_closed(), @tickets.pending is none, @bid is none
   claim @tickets == old @tickets and @heard == old @heard
   claim @clerk.shown == (old @clerk).shown + [result]
-  claim has_same_sales(old self, self) and @ledger == old @ledger
+  claim has_same_shopping(old self, self) and @ledger == old @ledger
 
   before = copy @clerk.shown
   called = @clerk.call()
@@ -193,12 +216,15 @@ pub fn Game.call(edit self) -> Number {
 
   // Each notebook lost the same rules as the bystander's, so it still differs by just its steps.
   prove every seat: Seat {
-    @notebooks[Int(seat)].candidates
-      == having(@bystander.candidates, known_slots(seat, @slots, @sales), @clerk.secret())
+    @notebooks[Int(seat)].candidates == having(
+      @bystander.candidates,
+      known_slots(seat, @slots, sales_in(@ledger)),
+      @clerk.secret(),
+    )
   } by {
     either_order(
       (old @bystander).candidates,
-      known_slots(seat, @slots, @sales),
+      known_slots(seat, @slots, sales_in(@ledger)),
       @clerk.secret(),
       before,
       called,
@@ -218,7 +244,7 @@ pub fn Game.call(edit self) -> Number {
 pub fn Game.offer(edit self, given: Number, wanted: Number) -> Exchange {
   require @tickets.pending is none, @bid is none
   claim never panics
-  claim @tickets.pending is none and has_same_sales(old self, self)
+  claim @tickets.pending is none and has_same_shopping(old self, self)
   claim succeeds == can_offer(:you, given, wanted, (old @tickets).holders, @clerk.shown)
   claim if succeeds {
     result.offer.from == :you and result.offer.given == given and result.offer.wanted == wanted
@@ -239,7 +265,7 @@ pub fn Game.offer(edit self, given: Number, wanted: Number) -> Exchange {
 pub fn Game.visitor_turn(edit self, seat: Seat) -> Turn {
   require seat != :you, @tickets.pending is none, @bid is none
   claim never panics
-  claim has_same_sales(old self, self)
+  claim has_same_shopping(old self, self)
   claim (result is :passed) == ((old self).wish_of(seat) is none)
   claim match result {
     :passed => @tickets == old @tickets and @heard == old @heard
@@ -280,7 +306,7 @@ pub fn Game.visitor_turn(edit self, seat: Seat) -> Turn {
 // Gives your answer to the offer that's waiting.
 pub fn Game.answer(edit self, accepts: Bool) {
   require @tickets.pending is some(waiting) and waiting.to == :you
-  claim @tickets.pending is none and @heard == old @heard and has_same_sales(old self, self)
+  claim @tickets.pending is none and @heard == old @heard and has_same_shopping(old self, self)
   claim if accepts and (old @tickets).pending is some(offer) {
     is_swapped(offer, (old @tickets).holders, @tickets.holders)
       and is_listed(:swap(offer), old self, self)
@@ -301,9 +327,8 @@ pub fn Game.buy(edit self, seller: Seat) -> Purchase {
   claim if succeeds {
     result.sale.buyer == :you
       and result.sale.seller == seller
-      and result.sale.price == 5 + 5 * (old @sales).count(sale => sale.buyer == :you)
+      and result.sale.price == 5 + 5 * sales_in(old @ledger).count(sale => sale.buyer == :you)
       and result.step == @clerk.secret().step(@slots[Int(seller)])
-      and @sales == old @sales + [result.sale]
       and is_listed(:sale(result.sale), old self, self)
   }
 
@@ -316,8 +341,13 @@ pub fn Game.buy(edit self, seller: Seat) -> Purchase {
   if @your_notebook().settled_step(slot) is not none { fail AlreadyKnown {} }
 
   // There are only four steps, so this is at most your third purchase.
-  proof pigeonhole_in_range(known_slots(:you, @slots, @sales) + [slot], known => Int(known), 0, 4)
-  sale = Sale { buyer: :you, seller, slot, price: your_prices[purchases(:you, @sales).size] }
+  proof pigeonhole_in_range(
+    known_slots(:you, @slots, sales_in(@ledger)) + [slot],
+    known => Int(known),
+    0,
+    4,
+  )
+  sale = Sale { buyer: :you, seller, slot, price: your_prices[purchases(:you, @sales()).size] }
   @will_shop[Int(seller)] = true
   Purchase { sale, step: @sell(sale) }
 }
@@ -330,9 +360,9 @@ pub fn Game.shop(edit self, seat: Seat) -> Shopping {
   claim has_same_swaps_and_calls(old self, self)
   claim (result is :nothing) == ((old self).step_wish_of(seat) is none)
   claim match result {
-    :nothing => @sales == old @sales and @bid is none
-    :asked_you(sale) => @sales == old @sales and @bid == sale
-    :bought(sale) => @sales == old @sales + [sale] and @bid is none and sale.seller != :you
+    :nothing => @bid is none
+    :asked_you(sale) => @bid == sale
+    :bought(sale) => @bid is none and sale.seller != :you
   }
 
   claim if result is :asked_you(sale) | :bought(sale) {
@@ -371,9 +401,9 @@ pub fn Game.answer_bid(edit self, accepts: Bool) {
   claim never panics
   claim has_same_swaps_and_calls(old self, self) and @bid is none and @will_shop == old @will_shop
   claim if accepts and old @bid is some(sale) {
-    @sales == old @sales + [sale] and is_listed(:sale(sale), old self, self)
+    is_listed(:sale(sale), old self, self)
   } else {
-    @sales == old @sales and @ledger == old @ledger
+    @ledger == old @ledger
   }
 
   sale = @bid.take() else panic("a bid is waiting")
@@ -382,30 +412,25 @@ pub fn Game.answer_bid(edit self, accepts: Bool) {
 
 // Makes an agreed sale. The seller reads the step from their own notebook, and the buyer notes it.
 fn Game.sell(edit self, sale: Sale) -> Step {
-  proved require is_new_and_first_hand(sale, @slots, @sales) and @bid is none
+  proved require is_new_and_first_hand(sale, @slots, sales_in(@ledger)) and @bid is none
 
   // No visitor pays for a step once its notebook fixes all the remaining calls.
   proved require sale.buyer == :you or leaves_calls_open(@notebooks[Int(sale.buyer)], @clerk.shown)
   claim result == @clerk.secret().step(sale.slot)
-  claim @sales == old @sales + [sale]
+  claim is_listed(:sale(sale), old self, self)
 
-  spec known = known_slots(sale.buyer, @slots, @sales)
-  prove every rule in @notebooks[Int(sale.seller)].candidates {
-    rule.step(sale.slot) == @clerk.secret().step(sale.slot)
-  }
-
-  step = @notebooks[Int(sale.seller)].settled_step(sale.slot) else panic("the seller was told it")
+  spec known = known_slots(sale.buyer, @slots, sales_in(@ledger))
+  step = @known_step(sale.seller, sale.slot)
   @notebooks[Int(sale.buyer)] = @notebooks[Int(sale.buyer)].knowing(sale.slot, step)
-  @sales.push(sale)
   @ledger.push(Entry { deal: :sale(sale), calls_made: @clerk.calls_made() })
 
   // The buyer knows one more slot, and nobody else does.
   prove every seat: Seat {
-    known_slots(seat, @slots, @sales)
+    known_slots(seat, @slots, sales_in(@ledger))
       == if seat == sale.buyer {
         known + [sale.slot]
       } else {
-        known_slots(seat, @slots, old @sales)
+        known_slots(seat, @slots, sales_in(old @ledger))
       }
   }
 
@@ -458,8 +483,8 @@ spec fn is_listed(deal: Deal, before: Game, after: Game) -> Bool {
   after.ledger == before.ledger + [Entry { deal, calls_made: before.clerk.calls_made() }]
 }
 
-spec fn has_same_sales(before: Game, after: Game) -> Bool {
-  after.sales == before.sales and after.bid == before.bid and after.will_shop == before.will_shop
+spec fn has_same_shopping(before: Game, after: Game) -> Bool {
+  after.bid == before.bid and after.will_shop == before.will_shop
 }
 
 // A sale moves no ticket, takes no time, and isn't remembered as an eager offer.
@@ -474,7 +499,7 @@ fn Game.wish_of(self, seat: Seat) -> Offer? {
 }
 
 fn Game.step_wish_of(self, buyer: Seat) -> Sale? {
-  claim if result is some(sale) { is_new_and_first_hand(sale, @slots, @sales) }
+  claim if result is some(sale) { is_new_and_first_hand(sale, @slots, sales_in(@ledger)) }
   claim if @will_shop[Int(buyer)] {
     result?.seller == visitor.choose_seller(@notebooks[Int(buyer)], @slots, @clerk.shown)
   }
@@ -482,7 +507,7 @@ fn Game.step_wish_of(self, buyer: Seat) -> Sale? {
   if not @will_shop[Int(buyer)] { return none }
 
   // A step that it already knows is settled in its notebook, so it won't choose that one.
-  prove every slot in known_slots(buyer, @slots, @sales) {
+  prove every slot in known_slots(buyer, @slots, sales_in(@ledger)) {
     @notebooks[Int(buyer)].settled_step(slot) is not none
   }
 
@@ -516,9 +541,9 @@ pub spec fn look_alike(a: Game, b: Game, seat: Seat) -> Bool {
     and a.tickets == b.tickets
     and a.heard == b.heard
     and a.slots == b.slots
-    and a.sales == b.sales
+    and sales_in(a.ledger) == sales_in(b.ledger)
     and a.will_shop == b.will_shop
-    and agree(a.clerk.secret(), b.clerk.secret(), known_slots(seat, a.slots, a.sales))
+    and agree(a.clerk.secret(), b.clerk.secret(), known_slots(seat, a.slots, sales_in(a.ledger)))
 }
 
 // In two such games, the seat has the same notebook.
@@ -526,7 +551,7 @@ pub proof fn notebooks_match(a: Game, b: Game, seat: Seat) {
   require look_alike(a, b, seat)
   claim identical(a.notebooks[Int(seat)], b.notebooks[Int(seat)])
 
-  known = known_slots(seat, a.slots, a.sales)
+  known = known_slots(seat, a.slots, sales_in(a.ledger))
   filter_same(
     a.bystander.candidates,
     rule => agree(rule, a.clerk.secret(), known),

@@ -190,7 +190,7 @@ test "a purchase tells you the true step, and changes no other notebook" (seed: 
 
   notebooks[0] = notebooks[0].knowing(slot, setup.rule.step(slot))
   expect game.notebooks == notebooks and game.bystander == Notebook().starting_from(setup.yesterday)
-  expect game.sales == [sale]
+  expect game.sales() == [sale]
 }
 
 test "a refused bid changes nothing, and isn't made again" {
@@ -204,7 +204,7 @@ test "a refused bid changes nothing, and isn't made again" {
 
   game.answer_bid(false)
   expect game.shop(:ada) == :nothing
-  expect game.sales == [sale] and game.notebooks == notebooks and game.heard.is_empty()
+  expect game.sales() == [sale] and game.notebooks == notebooks and game.heard.is_empty()
 }
 
 test "the ledger has the deals in order, but no offer that was refused or is waiting" {

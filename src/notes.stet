@@ -4,7 +4,6 @@ import ./forecast { Forecast }
 import ./game { Game, look_alike, notebooks_match }
 import ./notebook { Notebook }
 import ./rule { Number, Scale, Slot }
-import ./sales { purchases }
 import ./screen { digits, indented, name }
 import ./tickets { Seat }
 
@@ -16,7 +15,7 @@ pub fn page(game: Game) -> Text {
   notebook = game.your_notebook()
   count = notebook.candidates.size
   fitting = if count == 1 { "Just 1 rule fits" } else { "{count.with_commas()} rules fit" }
-  steps = if purchases(:you, game.sales).is_empty() { "step" } else { "steps" }
+  steps = if game.your_purchases().is_empty() { "step" } else { "steps" }
   """
     {fitting} your {steps} and the calls so far.
     {Slot.all.map(slot => "  {slot.name.pad_end(4)}  {possibilities(notebook, slot)}").join("\n")}

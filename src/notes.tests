@@ -55,7 +55,7 @@ test "the figures agree with a count of the rules" (seed: Int, calls: CallsMade)
     day = rule.finish_day([setup.yesterday])
     if day[..=calls] != game.clerk.shown or not by_hand.needs_every_step(rule, day) { continue }
     common.push(day)
-    if rule.step(setup.slots[0]) == game.your_step { yours.push(day) }
+    if rule.step(setup.slots[0]) == game.your_step() { yours.push(day) }
   }
 
   lines = page(game).lines().map(line => line.words().list().join(" "))

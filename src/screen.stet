@@ -3,7 +3,7 @@ import unicode
 import ./forecast { Forecast }
 import ./game { Game, look_alike, notebooks_match }
 import ./rule { History, Number, Rule, Slot, calls_per_day }
-import ./sales { Sale, net_paid, purchases, your_prices }
+import ./sales { Sale, net_paid, your_prices }
 import ./score
 import ./tickets { Holders, Offer, Seat }
 import ./waiting { hopeless_minutes, minutes_per_call }
@@ -59,7 +59,7 @@ pub fn welcome(game: Game) -> Text {
     and the seller may then try to buy a step too.
 
     Each of you is told one step. The doorman whispers yours, the {game.slots[Int(Seat.you)].name}:
-      "{game.your_step.describe()}"
+      "{game.your_step().describe()}"
 
     {time_of(0)}  The board still shows {digits(game.clerk.shown[0])} from yesterday.
     """
@@ -102,18 +102,16 @@ pub fn board(game: Game) -> Text {
 
     {indented(unicode.format_table(rows, []))}
       Board: {shown.map(number => digits(number)).join(" > ")}  ({left} left)
-    {indented((known_steps(game) + game.sales.map(sale => receipt(sale))).join("\n"))}
+    {indented((known_steps(game) + game.sales().map(sale => receipt(sale))).join("\n"))}
     """
 }
 
 fn known_steps(game: Game) -> List<Text> {
-  notebook = game.your_notebook()
-  bought = purchases(:you, game.sales).map(sale => {
-    step = notebook.settled_step(sale.slot) else panic("you bought this step")
-    "{name(sale.seller)}'s step: {step.describe()}"
+  bought = game.your_purchases().map(purchase => {
+    "{name(purchase.sale.seller)}'s step: {purchase.step.describe()}"
   })
 
-  ["Your step: {game.your_step.describe()}"] + bought
+  ["Your step: {game.your_step().describe()}"] + bought
 }
 
 fn receipt(sale: Sale) -> Text {
@@ -188,7 +186,7 @@ pub proof fn screens_keep_secrets(a: Game, b: Game) {
 
   notebooks_match(a, b, :you)
   prove identical(a.your_notebook(), b.your_notebook())
-  prove a.your_step == b.your_step
+  prove a.your_step() == b.your_step()
   prove known_steps(a) == known_steps(b)
 }
 
@@ -243,10 +241,11 @@ fn change(before: Number, after: Number) -> Text {
 fn scores(game: Game, dealt: Holders) -> Text {
   day = game.clerk.shown
   holders = game.tickets.holders
-  totals = Seat.all.map(seat => score.total(seat, holders, game.sales, day))
+  sales = game.sales()
+  totals = Seat.all.map(seat => score.total(seat, holders, sales, day))
 
   // With a column for sales, the headings need two lines to fit in 80 columns.
-  var rows: List<List<Text>> = if game.sales.is_empty() {
+  var rows: List<List<Text>> = if sales.is_empty() {
     [["", "total wait", "saved by swaps", "tickets (minutes)"]]
   } else {
     [["", "total", "saved by", "paid for"], ["", "wait", "swaps", "steps", "tickets (minutes)"]]
@@ -255,7 +254,7 @@ fn scores(game: Game, dealt: Holders) -> Text {
   for seat in Seat.all.sorted_by(seat => totals[Int(seat)]) {
     saved = score.ticket_waits(seat, dealt, day) - score.ticket_waits(seat, holders, day)
     var row: List<Text> = [name(seat), "{totals[Int(seat)]} min", "{saved} min"]
-    if not game.sales.is_empty() { row.push("{net_paid(seat, game.sales)} min") }
+    if not sales.is_empty() { row.push("{net_paid(seat, sales)} min") }
 
     hand = game.tickets.hand(seat).sorted_by(ticket => waiting.minutes(ticket, day))
     waits = hand.map(ticket => "{digits(ticket)} ({waiting.minutes(ticket, day)})".pad_end(7))
@@ -263,9 +262,9 @@ fn scores(game: Game, dealt: Holders) -> Text {
     rows.push(row)
   }
 
-  figures = if game.sales.is_empty() { 2 } else { 3 }
+  figures = if sales.is_empty() { 2 } else { 3 }
   alignments = [unicode.Align.left] + List.filled(figures, unicode.Align.right)
-  winners = score.winners(holders, game.sales, day)
+  winners = score.winners(holders, sales, day)
   "{indented(unicode.format_table(rows, alignments))}\n\n{outcome(winners)}"
 }
 
