@@ -1,12 +1,13 @@
-// One hour in the office: the clerk, the tickets, and what each player knows.
+// One hour in the office: the clerk, the tickets, and what each player knows. The moves are in
+// the parts, with the terms that their claims use.
 import ./clerk { Clerk }
 import ./forecast { Forecast }
-import ./ledger { Entry, Deal, leads_to, sales_in }
+import ./ledger { Deal, Entry, leads_to, sales_in }
 import ./notebook {
   Notebook, agree, calling, either_order, explaining, explaining_one_more, explains, having,
   having_one_more, leaves_calls_open, needing_every_step,
 }
-import ./rule { Number, Rule, Slot, Step, all_rules }
+import ./rule { History, Number, Rule, Slot, Step, all_rules }
 import ./sales { Sale, purchases, visitors_price, your_prices }
 import ./setup { Setup }
 import ./tickets {
@@ -31,27 +32,11 @@ pub unique type Game {
   pub readonly bid: Sale? = none,     // A visitor's offer for your step, until you answer it.
   will_shop: [Bool; 4] = [false; 4],  // Which seats have sold to you since their last turn.
 }
-  // The rule is fixed before play.
+  // The rule is fixed before play, and no ticket appears or vanishes. Clerk and Tickets claim that
+  // of their own methods, but a method here could replace either one, so the proof needs both.
   claim every method { @clerk.secret() == (old @clerk).secret() }
-
-  // No call is forgotten, so the clerk can't make it again.
   claim every method {
-    @clerk.shown[..(old @clerk).shown.size] == (old @clerk).shown
-  }
-
-  // Who was told which step never changes, and no ticket appears or vanishes.
-  claim every method { @slots == old @slots }
-  claim every method {
-    every number in 0..100 {
-      (@tickets.holders[number] is none) == ((old @tickets).holders[number] is none)
-    }
-  }
-
-  // A ticket that has been called stays with its holder.
-  claim every method {
-    every number in (old @clerk).shown {
-      @tickets.holders[number] == (old @tickets).holders[number]
-    }
+    keeps_tickets((old @tickets).holders, @tickets.holders, (old @clerk).shown)
   }
 
   // Nobody ever rules out the true rule.
@@ -66,49 +51,27 @@ pub unique type Game {
 
   // A player's has just those of them that fit the steps that the player was told or bought.
   claim every seat: Seat {
-    @notebooks[Int(seat)].candidates == having(
-      @bystander.candidates,
-      known_slots(seat, @slots, sales_in(@ledger)),
-      @clerk.secret(),
-    )
+    @notebooks[Int(seat)].candidates
+      == having(@bystander.candidates, known_slots(seat, @slots, @ledger), @clerk.secret())
   }
 
-  // An offer that's waiting for its answer is for tickets that haven't been called.
-  claim if @tickets.pending is some(offer) {
-    not @clerk.shown.has(offer.given) and not @clerk.shown.has(offer.wanted)
+  // The past is never rewritten: not the setup, nor any call, offer or deal.
+  claim every method {
+    @slots == old @slots
+      and @dealt == old @dealt
+      and @clerk.shown[..(old @clerk).shown.size] == (old @clerk).shown
+      and (old @heard).is_prefix_of(@heard)
+      and (old @ledger).is_prefix_of(@ledger)
   }
 
-  // Nobody pays for a step that they were told or have bought before.
-  claim every at in 0..sales_in(@ledger).size {
-    is_new_and_first_hand(sales_in(@ledger)[at], @slots, sales_in(@ledger)[..at])
-  }
-
-  claim if @bid is some(sale) {
-    sale.seller == :you and is_new_and_first_hand(sale, @slots, sales_in(@ledger))
-  }
-
-  // So you can't run out of prices.
-  claim known_slots(:you, @slots, sales_in(@ledger)).all_distinct(slot => slot)
-
-  // No visitor asks for your step once its notebook fixes all the remaining calls.
-  claim if @bid is some(sale) { leaves_calls_open(@notebooks[Int(sale.buyer)], @clerk.shown) }
-
-  // No deal is struck from the ledger or changed.
-  claim every method { (old @ledger).is_prefix_of(@ledger) }
-
-  // Its swaps account for where every ticket is.
-  claim every method { @dealt == old @dealt }
+  // The ledger's swaps account for where every ticket is.
   claim leads_to(@dealt, @ledger, @tickets.holders)
 
-  // No offer is forgotten.
-  claim every method { (old @heard).is_prefix_of(@heard) }
-
-  // A visitor never asks about a pair of tickets that has come up before.
-  claim every later in 0..@heard.size {
-    offer = @heard[later].offer
-    offer.from == :you or every earlier in 0..later {
-      not is_about(@heard[earlier].offer, offer.given, offer.wanted)
-    }
+  // Every offer, sale and bid has kept to the rules in the part that makes it.
+  claim are_proper_offers(@heard, @tickets.pending, @clerk.shown)
+  claim are_proper_sales(@ledger, @slots)
+  claim if @bid is some(sale) {
+    is_proper_bid(sale, @slots, @ledger, @notebooks[Int(sale.buyer)], @clerk.shown)
   }
 
 pub fn Game.new(setup: Setup) -> Game {
@@ -145,7 +108,7 @@ pub fn Game.new(setup: Setup) -> Game {
 
 pub fn Game.your_notebook(self) -> read Notebook {
   claim result.candidates
-    == having(@bystander.candidates, known_slots(:you, @slots, sales_in(@ledger)), @clerk.secret())
+    == having(@bystander.candidates, known_slots(:you, @slots, @ledger), @clerk.secret())
 
   @notebooks[Int(Seat.you)]
 }
@@ -159,7 +122,7 @@ pub fn Game.your_step(self) -> Step {
 
 // Reads a step that the seat was told or has bought. Every rule in its notebook has that step.
 fn Game.known_step(self, seat: Seat, slot: Slot) -> Step {
-  proved require known_slots(seat, @slots, sales_in(@ledger)).has(slot)
+  proved require known_slots(seat, @slots, @ledger).has(slot)
   claim result == @clerk.secret().step(slot)
 
   @notebooks[Int(seat)].candidates[0].step(slot)
@@ -184,15 +147,12 @@ pub fn Game.call(edit self) -> Number {
 
   // Each notebook lost the same rules as the bystander's, so it still differs by just its steps.
   prove every seat: Seat {
-    @notebooks[Int(seat)].candidates == having(
-      @bystander.candidates,
-      known_slots(seat, @slots, sales_in(@ledger)),
-      @clerk.secret(),
-    )
+    @notebooks[Int(seat)].candidates
+      == having(@bystander.candidates, known_slots(seat, @slots, @ledger), @clerk.secret())
   } by {
     either_order(
       (old @bystander).candidates,
-      known_slots(seat, @slots, sales_in(@ledger)),
+      known_slots(seat, @slots, @ledger),
       @clerk.secret(),
       before,
       called,
@@ -209,8 +169,8 @@ pub fn Game.call(edit self) -> Number {
 }
 
 // The slots whose steps the seat was told or has bought.
-pub spec fn known_slots(seat: Seat, slots: [Slot; 4], sales: [Sale]) -> [Slot] {
-  [slots[Int(seat)]] + sales.filter(sale => sale.buyer == seat).map(sale => sale.slot)
+pub spec fn known_slots(seat: Seat, slots: [Slot; 4], entries: [Entry]) -> [Slot] {
+  [slots[Int(seat)]] + sales_in(entries).filter(sale => sale.buyer == seat).map(sale => sale.slot)
 }
 
 // Says that the ledger has gained this deal, with the time when it was made, and no other.

@@ -31,12 +31,7 @@ pub fn Game.buy(edit self, seller: Seat) -> Purchase {
   if @your_notebook().settled_step(slot) is not none { fail AlreadyKnown {} }
 
   // There are only four steps, so this is at most your third purchase.
-  proof pigeonhole_in_range(
-    known_slots(:you, @slots, sales_in(@ledger)) + [slot],
-    known => Int(known),
-    0,
-    4,
-  )
+  proof pigeonhole_in_range(known_slots(:you, @slots, @ledger) + [slot], known => Int(known), 0, 4)
   sale = Sale { buyer: :you, seller, slot, price: your_prices[purchases(:you, @sales()).size] }
   @will_shop[Int(seller)] = true
   Purchase { sale, step: @sell(sale) }
@@ -44,25 +39,25 @@ pub fn Game.buy(edit self, seller: Seat) -> Purchase {
 
 // Makes an agreed sale. The seller reads the step from their own notebook, and the buyer notes it.
 fn Game.sell(edit self, sale: Sale) -> Step {
-  proved require is_new_and_first_hand(sale, @slots, sales_in(@ledger)) and @bid is none
+  proved require is_new_and_first_hand(sale, @slots, @ledger) and @bid is none
 
   // No visitor pays for a step once its notebook fixes all the remaining calls.
   proved require sale.buyer == :you or leaves_calls_open(@notebooks[Int(sale.buyer)], @clerk.shown)
   claim result == @clerk.secret().step(sale.slot)
   claim is_listed(:sale(sale), old self, self)
 
-  spec known = known_slots(sale.buyer, @slots, sales_in(@ledger))
+  spec known = known_slots(sale.buyer, @slots, @ledger)
   step = @known_step(sale.seller, sale.slot)
   @notebooks[Int(sale.buyer)] = @notebooks[Int(sale.buyer)].knowing(sale.slot, step)
   @ledger.push(Entry { deal: :sale(sale), calls_made: @clerk.calls_made() })
 
   // The buyer knows one more slot, and nobody else does.
   prove every seat: Seat {
-    known_slots(seat, @slots, sales_in(@ledger))
+    known_slots(seat, @slots, @ledger)
       == if seat == sale.buyer {
         known + [sale.slot]
       } else {
-        known_slots(seat, @slots, sales_in(old @ledger))
+        known_slots(seat, @slots, old @ledger)
       }
   }
 
@@ -80,8 +75,16 @@ pub fn Game.your_purchases(self) -> List<Purchase> {
   purchases(:you, @sales()).map(sale => Purchase { sale, step: @known_step(:you, sale.slot) })
 }
 
+// Says that nobody has paid for a step that they were told or had bought before. So your slots are
+// all different, which is said as well because `buy` counts them to show that it has a price left.
+spec fn are_proper_sales(entries: [Entry], slots: [Slot; 4]) -> Bool {
+  known_slots(:you, slots, entries).all_distinct(slot => slot) and every at in 0..entries.size {
+    if entries[at].deal is :sale(sale) { is_new_and_first_hand(sale, slots, entries[..at]) }
+  }
+}
+
 // Says that the step is new to the buyer, and is the one that the seller was told, so not resold.
-spec fn is_new_and_first_hand(sale: Sale, slots: [Slot; 4], earlier: [Sale]) -> Bool {
+spec fn is_new_and_first_hand(sale: Sale, slots: [Slot; 4], earlier: [Entry]) -> Bool {
   sale.slot == slots[Int(sale.seller)]
     and not known_slots(sale.buyer, slots, earlier).has(sale.slot)
 }

@@ -9,7 +9,7 @@ pub spec fn look_alike(a: Game, b: Game, seat: Seat) -> Bool {
     and a.slots == b.slots
     and sales_in(a.ledger) == sales_in(b.ledger)
     and a.will_shop == b.will_shop
-    and agree(a.clerk.secret(), b.clerk.secret(), known_slots(seat, a.slots, sales_in(a.ledger)))
+    and agree(a.clerk.secret(), b.clerk.secret(), known_slots(seat, a.slots, a.ledger))
 }
 
 // In two such games, the seat has the same notebook.
@@ -17,7 +17,7 @@ pub proof fn notebooks_match(a: Game, b: Game, seat: Seat) {
   require look_alike(a, b, seat)
   claim identical(a.notebooks[Int(seat)], b.notebooks[Int(seat)])
 
-  known = known_slots(seat, a.slots, sales_in(a.ledger))
+  known = known_slots(seat, a.slots, a.ledger)
   filter_same(
     a.bystander.candidates,
     rule => agree(rule, a.clerk.secret(), known),

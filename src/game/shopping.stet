@@ -62,7 +62,7 @@ pub fn Game.answer_bid(edit self, accepts: Bool) {
 }
 
 fn Game.step_wish_of(self, buyer: Seat) -> Sale? {
-  claim if result is some(sale) { is_new_and_first_hand(sale, @slots, sales_in(@ledger)) }
+  claim if result is some(sale) { is_new_and_first_hand(sale, @slots, @ledger) }
   claim if @will_shop[Int(buyer)] {
     result?.seller == visitor.choose_seller(@notebooks[Int(buyer)], @slots, @clerk.shown)
   }
@@ -70,12 +70,26 @@ fn Game.step_wish_of(self, buyer: Seat) -> Sale? {
   if not @will_shop[Int(buyer)] { return none }
 
   // A step that it already knows is settled in its notebook, so it won't choose that one.
-  prove every slot in known_slots(buyer, @slots, sales_in(@ledger)) {
+  prove every slot in known_slots(buyer, @slots, @ledger) {
     @notebooks[Int(buyer)].settled_step(slot) is not none
   }
 
   seller = try visitor.choose_seller(@notebooks[Int(buyer)], @slots, @clerk.shown)
   Sale { buyer, seller, slot: @slots[Int(seller)], price: visitors_price }
+}
+
+// Says that the bid is for your own step, which is new to the buyer, and that the buyer's notebook
+// doesn't yet fix all the remaining calls.
+spec fn is_proper_bid(
+  bid: Sale,
+  slots: [Slot; 4],
+  entries: [Entry],
+  notebook: Notebook,
+  shown: History,
+) -> Bool {
+  bid.seller == :you
+    and is_new_and_first_hand(bid, slots, entries)
+    and leaves_calls_open(notebook, shown)
 }
 
 spec fn has_same_shopping(before: Game, after: Game) -> Bool {

@@ -130,6 +130,25 @@ fn Game.room(self) -> Room {
   }
 }
 
+// Says that no ticket appeared or vanished, and that each that had been called is where it was.
+spec fn keeps_tickets(before: Holders, after: Holders, shown: [Number]) -> Bool {
+  (every number in 0..100 { (after[number] is none) == (before[number] is none) })
+    and every number in shown { after[number] == before[number] }
+}
+
+spec fn are_proper_offers(heard: [Heard], pending: Offer?, shown: [Number]) -> Bool {
+  // An offer that's waiting for its answer is for tickets that haven't been called.
+  if pending is some(offer) and (shown.has(offer.given) or shown.has(offer.wanted)) { return false }
+
+  // A visitor never asks about a pair of tickets that has come up before.
+  every later in 0..heard.size {
+    offer = heard[later].offer
+    offer.from == :you or every earlier in 0..later {
+      not is_about(heard[earlier].offer, offer.given, offer.wanted)
+    }
+  }
+}
+
 // Says that the offer was between the owners, that the verdict was its receiver's own, and that the
 // tickets moved only if that was a yes.
 spec fn is_by_consent(exchange: Exchange, before: Game, after: Game) -> Bool {
