@@ -5,7 +5,7 @@ import ./forecast { Forecast }
 import ./ledger { Deal, Entry, leads_to, sales_in }
 import ./notebook {
   Notebook, agree, calling, either_order, explaining, explaining_one_more, explains, having,
-  having_one_more, leaves_calls_open, needing_every_step,
+  having_one_more, leaves_calls_open, needing_every_step, truth_is_kept,
 }
 import ./rule { History, Number, Rule, Slot, Step, all_rules }
 import ./sales { Sale, purchases, visitors_price, your_prices }
@@ -157,6 +157,10 @@ pub fn Game.call(edit self) -> Number {
       before,
       called,
     )
+  }
+
+  prove every seat: Seat { @notebooks[Int(seat)].candidates.has(@clerk.secret()) } by {
+    truth_is_kept(@bystander.candidates, known_slots(seat, @slots, @ledger), @clerk.secret())
   }
 
   proof explaining_one_more(

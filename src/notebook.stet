@@ -98,6 +98,12 @@ pub spec fn having(rules: [Rule], known: [Slot], truth: Rule) -> [Rule] {
   rules.filter(rule => agree(rule, truth, known))
 }
 
+// Learning true steps never crosses out the true rule.
+pub proof fn truth_is_kept(rules: [Rule], known: [Slot], truth: Rule) {
+  require rules.has(truth)
+  claim having(rules, known, truth).has(truth)
+}
+
 // It doesn't matter whether a step is learned before a call or after it.
 pub proof fn either_order(
   rules: [Rule],

@@ -1,7 +1,7 @@
 // Your own notebook, which is kept just as the visitors keep theirs.
 import unicode
 import ./forecast { Forecast }
-import ./game { Game, look_alike, notebooks_match }
+import ./game { Game, look_alike, your_views_match }
 import ./notebook { Notebook }
 import ./rule { Number, Scale, Slot }
 import ./screen { digits, indented, name }
@@ -31,7 +31,7 @@ pub proof fn notes_keep_secrets(a: Game, b: Game) {
   claim page(a) == page(b)
 
   // Your notebook is the only private thing that the page reads.
-  notebooks_match(a, b, :you)
+  your_views_match(a, b)
 }
 
 fn possibilities(notebook: Notebook, slot: Slot) -> Text {

@@ -1,7 +1,7 @@
 // The words that describe the room. They show only what you're allowed to know.
 import unicode
 import ./forecast { Forecast }
-import ./game { Game, look_alike, notebooks_match }
+import ./game { Game, look_alike, your_views_match }
 import ./rule { History, Number, Rule, Slot, calls_per_day }
 import ./sales { Sale, net_paid, your_prices }
 import ./score
@@ -184,9 +184,7 @@ pub proof fn screens_keep_secrets(a: Game, b: Game) {
   claim call(a) == call(b)
   claim board(a) == board(b)
 
-  notebooks_match(a, b, :you)
-  prove identical(a.your_notebook(), b.your_notebook())
-  prove a.your_step() == b.your_step()
+  your_views_match(a, b)
   prove known_steps(a) == known_steps(b)
 }
 
@@ -196,7 +194,7 @@ pub proof fn ledger_keeps_secrets(a: Game, b: Game) {
   claim ledger(a) == ledger(b)
 
   // Your notebook is the only private thing that the ledger reads.
-  notebooks_match(a, b, :you)
+  your_views_match(a, b)
 }
 
 // Reveals the rule, how it made each call, any deals and everyone's total. The game's number is as

@@ -72,6 +72,10 @@ pub fn Game.sales(self) -> List<Sale> {
 }
 
 pub fn Game.your_purchases(self) -> List<Purchase> {
+  claim result == sales_in(@ledger)
+    .filter(sale => sale.buyer == :you)
+    .map(sale => Purchase { sale, step: @clerk.secret().step(sale.slot) })
+
   purchases(:you, @sales()).map(sale => Purchase { sale, step: @known_step(:you, sale.slot) })
 }
 

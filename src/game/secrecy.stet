@@ -13,16 +13,28 @@ pub spec fn look_alike(a: Game, b: Game, seat: Seat) -> Bool {
 }
 
 // In two such games, the seat has the same notebook.
-pub proof fn notebooks_match(a: Game, b: Game, seat: Seat) {
+proof fn notebooks_match(a: Game, b: Game, seat: Seat) {
   require look_alike(a, b, seat)
   claim identical(a.notebooks[Int(seat)], b.notebooks[Int(seat)])
 
   known = known_slots(seat, a.slots, a.ledger)
+  prove known_slots(seat, b.slots, b.ledger) == known
+  prove a.bystander.candidates == b.bystander.candidates
   filter_same(
     a.bystander.candidates,
     rule => agree(rule, a.clerk.secret(), known),
     rule => agree(rule, b.clerk.secret(), known),
   )
+}
+
+// So all that the screens can ask a game about your steps has the same answer in both.
+pub proof fn your_views_match(a: Game, b: Game) {
+  require look_alike(a, b, :you)
+  claim identical(a.your_notebook(), b.your_notebook())
+  claim a.your_step() == b.your_step()
+  claim a.your_purchases() == b.your_purchases() and a.sales() == b.sales()
+
+  notebooks_match(a, b, :you)
 }
 
 // A visitor's offers and answers never depend on a step that it wasn't told and hasn't bought.
