@@ -4,8 +4,8 @@ import ./forecast { Forecast }
 import ./game { Game, look_alike, your_views_match }
 import ./notebook { Notebook }
 import ./rule { Number, Scale, Slot }
-import ./screen { digits, indented, name }
 import ./tickets { Seat }
+import ./words { digits, indented, name }
 
 const likely_calls_shown = 4
 

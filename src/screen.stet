@@ -6,27 +6,8 @@ import ./rule { History, Number, Rule, Slot, calls_per_day }
 import ./sales { Sale, net_paid, your_prices }
 import ./score
 import ./tickets { Holders, Offer, Seat }
-import ./waiting { hopeless_minutes, minutes_per_call }
-
-pub table name(seat: Seat) -> Str {
-  :you   => "You"
-  :ada   => "Ada"
-  :boris => "Boris"
-  :cleo  => "Cleo"
-}
-
-// The name as it's written in the middle of a sentence.
-pub fn object_name(seat: Seat) -> Str {
-  if seat is :you { "you" } else { name(seat) }
-}
-
-pub fn digits(number: Number) -> Text { number.zero_pad(2) }
-
-// The office opens at four, for one hour.
-fn time_of(call: Int) -> Text {
-  minutes = call * minutes_per_call
-  "{4 + minutes / 60}:{(minutes % 60).zero_pad(2)}"
-}
+import ./waiting { hopeless_minutes }
+import ./words { digits, indented, name, numbered_steps, object_name, time_of }
 
 // The form of each step, which everyone knows.
 table outline(slot: Slot) -> Str {
@@ -43,7 +24,7 @@ pub fn welcome(game: Game) -> Text {
     The clerk makes {calls_per_day} calls between {time_of(0)} and {time_of(calls_per_day)}, and gets each number from
     the one before it by a secret rule:
 
-    {steps(slot => copy outline(slot))}
+    {numbered_steps(slot => copy outline(slot))}
 
     Every step changes at least one of the day's calls.
 
@@ -63,10 +44,6 @@ pub fn welcome(game: Game) -> Text {
 
     {time_of(0)}  The board still shows {digits(game.clerk.shown[0])} from yesterday.
     """
-}
-
-fn steps(describe: fn(Slot) -> Text) -> Text {
-  Slot.all.map(slot => "  {Int(slot) + 1}. {slot.name.pad_end(4)}  {describe(slot)}").join("\n")
 }
 
 // Announces the latest call.
@@ -206,7 +183,7 @@ pub fn closing(game: Game, rule: Rule, dealt: Holders, seed: Int) -> Text {
 
     The shutter comes down on game {seed}. The rule was:
 
-    {steps(slot => "{rule.step(slot).describe().pad_end(38)}({name(told[slot])})")}
+    {numbered_steps(slot => "{rule.step(slot).describe().pad_end(38)}({name(told[slot])})")}
 
     {workings(rule, game.clerk.shown)}
 
@@ -278,5 +255,3 @@ fn outcome(winners: [Seat]) -> Text {
 }
 
 fn listed(numbers: [Number]) -> Text { numbers.map(number => digits(number)).join(" ") }
-
-pub fn indented(block: Str) -> Text { block.lines().map(line => "  {line}").join("\n") }

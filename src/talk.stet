@@ -1,8 +1,8 @@
 // What's said when offers are made and answered, and when steps are sold.
 import ./game { Exchange, Purchase }
 import ./sales { Sale }
-import ./screen { digits, name, object_name }
 import ./tickets { BadOffer, Offer, Seat }
+import ./words { digits, name, object_name }
 
 pub const your_move = "Your move: swap YOURS THEIRS, buy NAME, Enter to wait, notes or help."
 
