@@ -15,21 +15,6 @@ pub type Command =
   | help
   | quit
 
-pub const help = """
-  Commands:
-    swap 12 34  offer your 12 for someone's 34 (or just type 12 34)
-    buy ada     buy a visitor's step, for 5 min, then 10, then 15
-    yes, no     answer an offer
-    wait        wait for the next call (or just press Enter)
-    board       show the tickets and the calls so far
-    notes       show which rules still fit, and what they predict
-    ledger      list the swaps and sales so far
-    sit         swap no more, and wait until closing time
-    help        show this list
-    quit        leave now
-  Visitors get suspicious if you pester them, or keep on about one ticket.
-  """
-
 // Returns none for a line that isn't a command.
 pub fn parse(line: [u8]) -> Command? {
   text = line.utf8_lossy().lower_ascii()

@@ -46,7 +46,7 @@ pub fn play(seed: Int) {
 
     player.make_offers(edit game)
     _ = game.call()
-    Console.print(screen.call(game))
+    Console.print(talk.call(game))
   }
 
   rule = game.clerk.revealed_rule() else panic("the office has closed")
@@ -96,7 +96,7 @@ fn visitor_shops(seat: Seat, edit game: Game, edit player: Player) {
     :asked_you(sale) => {
       accepts = player.accepts(talk.bid(sale), game)
       game.answer_bid(accepts)
-      Console.print(if accepts { talk.payment(sale) } else { "You keep your step." })
+      Console.print(talk.your_answer_to_bid(sale, accepts))
     }
   }
 }
@@ -109,7 +109,7 @@ fn Player.accepts(edit self, question: Str, game: Game) -> Bool {
     match @ask(question, game) {
       :yes => return true
       :no | :sit => return false
-      else => Console.print("Please answer the offer first.")
+      else => Console.print(talk.answer_first)
     }
   }
 }
@@ -151,7 +151,7 @@ fn Player.make_offers(edit self, edit game: Game) {
         Console.print(talk.exchange(exchange))
         if exchange.verdict is :accepts { @look_at(game) }
       }
-      :buy(none) => Console.print("Type buy ada, buy boris or buy cleo.")
+      :buy(none) => Console.print(talk.how_to_buy)
       :buy(some(seller)) => {
         purchase = game.buy(seller) catch _ {
           Console.print(talk.already_known(seller))
@@ -161,7 +161,7 @@ fn Player.make_offers(edit self, edit game: Game) {
         Console.print(talk.purchase(purchase))
       }
       :wait | :sit => return
-      else => Console.print("There's no offer to answer.")
+      else => Console.print(talk.nothing_to_answer)
     }
   }
 }
@@ -182,11 +182,11 @@ fn Player.ask(edit self, prompt: Str, game: Game) -> Command {
 
     typed = if @input.read_line() is some(line) { command.parse(line) } else { Command.sit }
     match typed {
-      none => Console.print("I didn't follow that. Tickets run from 00 to 99. Try help.")
+      none => Console.print(talk.not_understood)
       some(:board) => @look_at(game)
       some(:notes) => Console.print(notes.page(game))
       some(:ledger) => Console.print(screen.ledger(game))
-      some(:help) => Console.print(command.help)
+      some(:help) => Console.print(talk.help)
       some(:quit) => fail Left {}
       some(move) => {
         @is_sitting = move is :sit

@@ -2,7 +2,6 @@
 // the game by reading what was printed. Until the last call it accounts for every line, so an extra
 // word that gave a step away would fail.
 import ./by_hand
-import ./command
 import ./game { Game }
 import ./ledger { Entry }
 import ./notebook { Notebook }
@@ -11,6 +10,7 @@ import ./rule { Number, Slot }
 import ./sales { Sale }
 import ./screen
 import ./setup { Setup }
+import ./talk
 import ./tickets { Holders, Offer, Seat }
 
 const names: List<Text> = ["You", "Ada", "Boris", "Cleo"]
@@ -164,7 +164,7 @@ fn Referee.take_input(edit self) {
     (["board"], _) => @expect_text(@board())
     (["notes"], _) => @expect_text(notes.page(@stand_in(@your_purchases())))
     (["ledger"], _) => @expect_text(@ledger())
-    (["help"], _) => @expect_text(command.help)
+    (["help"], _) => @expect_text(talk.help)
     (["quit"], _) => @expect_text("You walk out of the office.")
     (["dance"], _) => @expect_text("I didn't follow that. Tickets run from 00 to 99. Try help.")
     (["yes" | "no" | "sit"], true) if @is_bid_waiting => @hear_your_answer_to_bid(typed == "yes")

@@ -46,19 +46,6 @@ pub fn welcome(game: Game) -> Text {
     """
 }
 
-// Announces the latest call.
-pub fn call(game: Game) -> Text {
-  count = game.clerk.calls_made()
-  number = game.clerk.shown[count]
-  reaction = match game.tickets.holders[number] {
-    none => "Nobody stirs."
-    some(:you) => "That's yours!"
-    some(seat) => "{name(seat)} goes up to the counter."
-  }
-
-  "\n{time_of(count)}  Now serving {digits(number)}. {reaction}"
-}
-
 pub fn board(game: Game) -> Text {
   shown = game.clerk.shown
   var rows: List<List<Text>> = [["", "knows", "waiting with", "served"]]
@@ -158,7 +145,6 @@ fn swap_receipt(offer: Offer, saving: Int?) -> Text {
 pub proof fn screens_keep_secrets(a: Game, b: Game) {
   require look_alike(a, b, :you)
   claim welcome(a) == welcome(b)
-  claim call(a) == call(b)
   claim board(a) == board(b)
 
   your_views_match(a, b)

@@ -2,12 +2,6 @@ import random
 import ./samples { after_calls }
 import ./setup { Setup }
 
-test "a call says who is served" {
-  expect call(after_calls(1)) == "\n4:05  Now serving 61. Ada goes up to the counter."
-  expect call(after_calls(2)) == "\n4:10  Now serving 71. That's yours!"
-  expect call(after_calls(5)) == "\n4:25  Now serving 02. Nobody stirs."
-}
-
 test "the board shows every ticket, and the calls so far" {
   expect board(after_calls(2)) == """
 
