@@ -12,7 +12,14 @@ pub fn total(seat: Seat, holders: Holders, sales: [Sale], day: History) -> Int {
   ticket_waits(seat, holders, day) + net_paid(seat, sales)
 }
 
-pub fn ticket_waits(seat: Seat, holders: Holders, day: History) -> Int {
+// How much less the seat's tickets wait than those that it was dealt.
+pub fn saved_by_swaps(seat: Seat, dealt: Holders, holders: Holders, day: History) -> Int {
+  claim result == true_waits(seat, dealt, day) - true_waits(seat, holders, day)
+
+  ticket_waits(seat, dealt, day) - ticket_waits(seat, holders, day)
+}
+
+fn ticket_waits(seat: Seat, holders: Holders, day: History) -> Int {
   claim result == true_waits(seat, holders, day)
   claim 0 <= result <= 100 * 90
   claim never panics
@@ -169,6 +176,8 @@ test "the lowest total wins, and equal totals share the win" {
   expect Seat.all.map(seat => total(seat, holders, sales, day)) == [30, 10, 85, 85]
   expect winners(holders, sales, day) == [:ada]
 
+  dealt = holders
   holders[7] = :cleo
   expect winners(holders, [], day) == [:you]
+  expect Seat.all.map(seat => saved_by_swaps(seat, dealt, holders, day)) == [5, 0, 0, -5]
 }

@@ -199,34 +199,52 @@ fn change(before: Number, after: Number) -> Text {
   if after == before { "." } else { digits(after) }
 }
 
+// The closing table's headings, and how many of a player's figures it has columns for.
+data Layout { headings: List<List<Text>>, figures: Int }
+
+const plain_layout = Layout {
+  headings: [["", "total wait", "saved by swaps", "tickets (minutes)"]],
+  figures: 2,
+}
+
+// With a column for sales, the headings need two lines to fit in 80 columns.
+const layout_with_sales = Layout {
+  headings: [
+    ["", "total", "saved by", "paid for"],
+    ["", "wait", "swaps", "steps", "tickets (minutes)"],
+  ],
+  figures: 3,
+}
+
 fn scores(game: Game, dealt: Holders) -> Text {
   day = game.clerk.shown
   holders = game.tickets.holders
   sales = game.sales()
   totals = Seat.all.map(seat => score.total(seat, holders, sales, day))
+  layout = if sales.is_empty() { plain_layout } else { layout_with_sales }
 
-  // With a column for sales, the headings need two lines to fit in 80 columns.
-  var rows: List<List<Text>> = if sales.is_empty() {
-    [["", "total wait", "saved by swaps", "tickets (minutes)"]]
-  } else {
-    [["", "total", "saved by", "paid for"], ["", "wait", "swaps", "steps", "tickets (minutes)"]]
-  }
-
+  var rows = copy layout.headings
   for seat in Seat.all.sorted_by(seat => totals[Int(seat)]) {
-    saved = score.ticket_waits(seat, dealt, day) - score.ticket_waits(seat, holders, day)
-    var row: List<Text> = [name(seat), "{totals[Int(seat)]} min", "{saved} min"]
-    if not sales.is_empty() { row.push("{net_paid(seat, sales)} min") }
-
-    hand = game.tickets.hand(seat).sorted_by(ticket => waiting.minutes(ticket, day))
-    waits = hand.map(ticket => "{digits(ticket)} ({waiting.minutes(ticket, day)})".pad_end(7))
-    row.push(waits.join(" ").trim_end())
+    saved = score.saved_by_swaps(seat, dealt, holders, day)
+    figures = [totals[Int(seat)], saved, net_paid(seat, sales)]
+    var row: List<Text> = [name(seat)]
+    for minutes in figures[..layout.figures] { row.push("{minutes} min") }
+    row.push(ticket_list(game.tickets.hand(seat), day))
     rows.push(row)
   }
 
-  figures = if sales.is_empty() { 2 } else { 3 }
-  alignments = [unicode.Align.left] + List.filled(figures, unicode.Align.right)
+  alignments = [unicode.Align.left] + List.filled(layout.figures, unicode.Align.right)
   winners = score.winners(holders, sales, day)
   "{indented(unicode.format_table(rows, alignments))}\n\n{outcome(winners)}"
+}
+
+// Lists a hand with each ticket's wait, shortest first.
+fn ticket_list(hand: [Number], day: History) -> Text {
+  hand
+    .sorted_by(ticket => waiting.minutes(ticket, day))
+    .map(ticket => "{digits(ticket)} ({waiting.minutes(ticket, day)})".pad_end(7))
+    .join(" ")
+    .trim_end()
 }
 
 fn outcome(winners: [Seat]) -> Text {
