@@ -4,6 +4,8 @@ import ./command { Command }
 import ./game { Game }
 import ./notes
 import ./screen
+import ./screens/closing
+import ./screens/ledger
 import ./setup { Setup }
 import ./talk
 import ./tickets { Seat }
@@ -24,7 +26,7 @@ pub fn play(seed: Int) {
   claim never uses Game.answer_bid except [visitor_shops]
 
   // The day ends with the rule that it began with, and that's the rule that is revealed.
-  claim before screen.closing(ended, rule, dealt, _) {
+  claim before closing.page(ended, rule, dealt, _) {
     ended.clerk.is_closed()
       and last Setup.new returned first
       and rule == first.rule
@@ -50,7 +52,7 @@ pub fn play(seed: Int) {
   }
 
   rule = game.clerk.revealed_rule() else panic("the office has closed")
-  Console.print(screen.closing(game, rule, setup.holders, seed))
+  Console.print(closing.page(game, rule, setup.holders, seed))
 }
 
 fn visitors_make_offers(edit game: Game, edit player: Player) {
@@ -185,7 +187,7 @@ fn Player.ask(edit self, prompt: Str, game: Game) -> Command {
       none => Console.print(talk.not_understood)
       some(:board) => @look_at(game)
       some(:notes) => Console.print(notes.page(game))
-      some(:ledger) => Console.print(screen.ledger(game))
+      some(:ledger) => Console.print(ledger.page(game))
       some(:help) => Console.print(talk.help)
       some(:quit) => fail Left {}
       some(move) => {
