@@ -2,10 +2,11 @@
 import io
 import ./command { Command }
 import ./game { Game }
-import ./notes
-import ./screen
+import ./screens/board
 import ./screens/closing
 import ./screens/ledger
+import ./screens/notes
+import ./screens/welcome
 import ./setup { Setup }
 import ./talk
 import ./tickets { Seat }
@@ -39,7 +40,7 @@ pub fn play(seed: Int) {
 
   setup = Setup(seed)
   var game = Game(setup), player = Player { input: io.stdin() }
-  Console.print(screen.welcome(game))
+  Console.print(welcome.page(game))
   while not game.clerk.is_closed() {
     player.look_at(game)
     before = game.tickets.holders
@@ -199,5 +200,5 @@ fn Player.ask(edit self, prompt: Str, game: Game) -> Command {
 }
 
 fn Player.look_at(self, game: Game) {
-  if not @is_sitting { Console.print("{screen.board(game)}\n") }
+  if not @is_sitting { Console.print("{board.page(game)}\n") }
 }

@@ -5,10 +5,11 @@ import ./by_hand
 import ./game { Game }
 import ./ledger { Entry }
 import ./notebook { Notebook }
-import ./notes
 import ./rule { Number, Slot }
 import ./sales { Sale }
-import ./screen
+import ./screens/board
+import ./screens/notes
+import ./screens/welcome
 import ./setup { Setup }
 import ./talk
 import ./tickets { Holders, Offer, Seat }
@@ -45,7 +46,7 @@ pub fn check_game(seed: Int, input: Str, output: Str) {
     notebooks: setup.slots.map(slot => bystander.knowing(slot, setup.rule.step(slot))),
   }
 
-  referee.expect_text(screen.welcome(referee.stand_in()))
+  referee.expect_text(welcome.page(referee.stand_in()))
   while referee.calls.size < 12 and not referee.has_left { referee.follow_line() }
   if referee.has_left { expect referee.unread.is_empty() } else { referee.check_closing(seed) }
 }
@@ -70,13 +71,13 @@ fn Referee.stand_in(self, purchases: [Sale] = []) -> Game {
 fn Referee.your_purchases(self) -> List<Sale> { @sales.filter(sale => sale.buyer == :you) }
 
 fn Referee.board(self) -> Text {
-  var board = screen.board(@stand_in())
+  var text = board.page(@stand_in())
   for sale in @your_purchases() {
-    board.add("\n  {names[Int(sale.seller)]}'s step: {@setup.rule.step(sale.slot).describe()}")
+    text.add("\n  {names[Int(sale.seller)]}'s step: {@setup.rule.step(sale.slot).describe()}")
   }
 
-  for sale in @sales { board.add("\n  {sale_line(sale)}") }
-  board
+  for sale in @sales { text.add("\n  {sale_line(sale)}") }
+  text
 }
 
 fn sale_line(sale: Sale) -> Text {

@@ -77,6 +77,5 @@ pub proof fn ledger_keeps_secrets(a: Game, b: Game) {
   require look_alike(a, b, :you), a.ledger == b.ledger
   claim page(a) == page(b)
 
-  // Your notebook is the only private thing that the ledger reads.
   your_views_match(a, b)
 }

@@ -1,7 +1,7 @@
-import ./by_hand
-import ./rule { History, all_rules }
-import ./samples { after_calls }
-import ./setup { Setup }
+import ../by_hand
+import ../rule { History, all_rules }
+import ../samples { after_calls }
+import ../setup { Setup }
 
 test "at first the notes know just your step" {
   expect page(after_calls(0)).starts_with("""

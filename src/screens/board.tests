@@ -1,8 +1,10 @@
-import ./samples { after_calls }
-import ./setup { Setup }
+import ../rule { Slot }
+import ../samples { after_calls }
+import ../setup { Setup }
+import ./welcome
 
 test "the board shows every ticket, and the calls so far" {
-  expect board(after_calls(2)) == """
+  expect page(after_calls(2)) == """
 
              knows  waiting with    served
       You    jump   04 75 82 91     71
@@ -18,7 +20,7 @@ test "the board shows the steps that you bought under yours, and then the sales"
   var game = after_calls(1)
   _ = game.buy(:cleo)
   _ = game.buy(:boris)
-  expect board(game).ends_with("""
+  expect page(game).ends_with("""
       Board: 51 > 61  (11 calls left)
       Your step: If it starts with 3, halve it.
       Cleo's step: Skip multiples of 7.
@@ -35,7 +37,7 @@ test "any board has each ticket with its holder, waiting or served" (seed: Int, 
   var game = Game(setup), served = List<Number>()
   for _ in 0..calls { served.push(game.call()) }
 
-  lines = board(game).lines().map(line => "{line}")
+  lines = page(game).lines().map(line => "{line}")
   column = lines[1].find_bytes("served") else panic("the board has that heading")
   for at, seat in Seat.all {
     waiting = game.tickets.hand(seat).filter(ticket => not served.has(ticket))
@@ -54,7 +56,7 @@ test "any board has each ticket with its holder, waiting or served" (seed: Int, 
 test "the welcome and the board give away your step and no other" (seed: Int) {
   setup = Setup(seed)
   game = Game(setup)
-  for text in [welcome(game), board(game)] {
+  for text in [welcome.page(game), page(game)] {
     for slot in Slot.all {
       expect text.contains(setup.rule.step(slot).describe()) == (slot == setup.slots[0])
     }

@@ -1,11 +1,11 @@
 // Your own notebook, which is kept just as the visitors keep theirs.
 import unicode
-import ./forecast { Forecast }
-import ./game { Game, look_alike, your_views_match }
-import ./notebook { Notebook }
-import ./rule { Number, Scale, Slot }
-import ./tickets { Seat }
-import ./words { digits, indented, name }
+import ../forecast { Forecast }
+import ../game { Game, look_alike, your_views_match }
+import ../notebook { Notebook }
+import ../rule { Number, Scale, Slot }
+import ../tickets { Seat }
+import ../words { digits, indented, name }
 
 const likely_calls_shown = 4
 
@@ -30,7 +30,6 @@ pub proof fn notes_keep_secrets(a: Game, b: Game) {
   require look_alike(a, b, :you), not a.clerk.is_closed()
   claim page(a) == page(b)
 
-  // Your notebook is the only private thing that the page reads.
   your_views_match(a, b)
 }
 
