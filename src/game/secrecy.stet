@@ -13,7 +13,7 @@ pub spec fn look_alike(a: Game, b: Game, seat: Seat) -> Bool {
 }
 
 // In two such games, the seat has the same notebook.
-proof fn notebooks_match(a: Game, b: Game, seat: Seat) {
+pub proof fn notebooks_match(a: Game, b: Game, seat: Seat) {
   require look_alike(a, b, seat)
   claim identical(a.notebooks[Int(seat)], b.notebooks[Int(seat)])
 

@@ -26,7 +26,7 @@ pub fn page(game: Game) -> Text {
 
     {indented(unicode.format_table(rows, []))}
       Board: {shown.map(number => digits(number)).join(" > ")}  ({left} left)
-    {indented((known_steps(game) + game.sales().map(sale => sale_receipt(sale))).join("\n"))}
+      {(known_steps(game) + game.sales().map(sale => sale_receipt(sale))).join("\n  ")}
     """
 }
 
