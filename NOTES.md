@@ -45,10 +45,9 @@ None.
 - You can buy only on your move, and it's still your move afterward. On your move, a line whose first
   word is `buy`, but that isn't `buy NAME` or `buy from NAME` for a visitor, gets "Type buy ada, buy
   boris or buy cleo." A purchase that's refused costs nothing. Capitals don't matter.
-- A visitor who has sold to you tries once to buy a step, at its next turn, if a call is still to come.
-  It offers 5 minutes to whoever was told the step with the most possibilities in its own notebook, or
-  the earlier step on a tie. Each digit with "halve" or "double" is one possibility for the jump.
-  Another visitor always sells. A try that rule 9 stops is used up, and nothing is printed.
+- A visitor's one try at shopping comes at its next turn after selling to you, so it has none after the
+  last call. Each digit with "halve" or "double" counts as one possibility for the jump. Another visitor
+  always sells to it. If rule 9 stops the try, nothing is printed.
 - Sales are public, apart from the step itself. The board lists them, below the steps that you know.
 
 **The ledger and the notes**

@@ -64,6 +64,32 @@ test "nothing but a yes gives your ticket away" with scenarios {
   expect_lines(play("\n\n\nno\n\n{reply}"), ["You keep 82.", "4:55  Now serving 82. That's yours!"])
 }
 
-test "the README's swap wins the game" with scenarios {
-  expect_lines(play("swap 45 87\n", seed: 3), [`You offer Ada 45 for 87. Ada: "Deal!"`, "You win!"])
+test "the README's example runs as shown" with scenarios {
+  lines = play("swap 45 87\n", seed: 3).lines().map(line => "{line}")
+  expect lines[40..50].join("\n") == """
+             knows  waiting with    served
+      You    skip   20 36 45 51 61
+      Ada    flip   21 70 81 85 87
+      Boris  jump   03 11 46 53 57
+      Cleo   add    02 37 74 75 82
+      Board: 39  (12 calls left)
+      Your step: Skip multiples of 6.
+
+    Your move: swap YOURS THEIRS, buy NAME, Enter to wait, notes or help.
+    You offer Ada 45 for 87. Ada: "Deal!"
+    """
+  expect lines.last_items(12).join("\n") == """
+    Deals:
+      4:00  Boris gave Cleo 74 for 03. Neither saved any time.
+      4:00  Cleo gave Boris 57 for 02. Neither saved any time.
+      4:00  You gave Ada 45 for 87. You saved 70 min.
+
+             total wait  saved by swaps  tickets (minutes)
+      You       265 min          70 min  51 (5)  87 (20) 61 (60) 20 (90) 36 (90)
+      Boris     335 min           0 min  11 (30) 46 (35) 03 (90) 53 (90) 57 (90)
+      Cleo      335 min           0 min  75 (15) 82 (50) 02 (90) 37 (90) 74 (90)
+      Ada       405 min         -70 min  70 (45) 21 (90) 45 (90) 81 (90) 85 (90)
+
+    You win!
+    """
 }
