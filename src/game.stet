@@ -39,7 +39,8 @@ pub unique type Game {
     keeps_tickets((old @tickets).holders, @tickets.holders, (old @clerk).shown)
   }
 
-  // Nobody ever rules out the true rule.
+  // Nobody ever rules out the true rule. The exact lists below don't say that by themselves, since
+  // they don't say that the true rule needs every step.
   claim every notebook in @notebooks { notebook.candidates.has(@clerk.secret()) }
   claim @bystander.candidates.has(@clerk.secret())
 
@@ -159,6 +160,7 @@ pub fn Game.call(edit self) -> Number {
     )
   }
 
+  // So each still has the true rule, as the bystander's does.
   prove every seat: Seat { @notebooks[Int(seat)].candidates.has(@clerk.secret()) } by {
     truth_is_kept(@bystander.candidates, known_slots(seat, @slots, @ledger), @clerk.secret())
   }

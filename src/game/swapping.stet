@@ -111,7 +111,8 @@ fn Game.wish_of(self, seat: Seat) -> Offer? {
 }
 
 fn Game.verdict_on(self, offer: Offer) -> Verdict {
-  // A visitor never accepts a loss by its own notebook, which knows more than the bystander's.
+  // A visitor never accepts a loss by its own notebook. `judge` claims that of whichever notebook
+  // it's given, so this is what shows that it's given the right one.
   claim if result is :accepts {
     forecast = Forecast(@notebooks[Int(offer.to)], @clerk.shown)
     forecast.wait_seconds(offer.given) < forecast.wait_seconds(offer.wanted)
